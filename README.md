@@ -1,0 +1,3 @@
+# mixtures
+
+Amounts of mixed material over any component type, with exact pouring, portioning, separating and diluting.

@@ -1,6 +1,10 @@
 // Exact numbers for masses. They have no limit on their size, and can't be negative.
 
+part fraction_text
+
 import big { Nat }
+import system
+import type_parts { Nothing }
 import ./ratio { Ratio }
 
 // A rational number that's 0 or more. It's kept in lowest terms, so `==` compares values.

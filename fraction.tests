@@ -1,3 +1,6 @@
+import bytes
+import json
+
 type Positive = u16 where it > 0
 
 expect Fraction(2, 4) == Fraction(1, 2)
@@ -24,4 +27,45 @@ test "arithmetic agrees with Ints" (a: u16, b: Positive, c: u16, d: Positive) {
 test "numbers outgrow an Int and come back" {
   huge = Fraction(Int.max_value(), 3)
   expect huge.mul(huge).mul(huge).checked_div(huge.mul(huge)) == huge
+}
+
+test "a fraction prints as a decimal if it has one" {
+  expect "{Fraction(0)} {Fraction(100)} {Fraction(25, 2)}" == "0 100 12.5"
+  expect "{Fraction(1, 1024)} {Fraction(1, 3)} {Fraction(7, 30)}" == "0.0009765625 1/3 7/30"
+}
+
+test "decimals and quotients are read exactly" {
+  expect Fraction.read("0.1") == Fraction(1, 10)
+  expect Fraction.read("007.250") == Fraction(29, 4)
+  expect Fraction.read("6/4") == Fraction(3, 2)
+}
+
+test "anything else is refused" {
+  text =
+    each("", ".", "/", "-1", "+1", "1.-5", "1/0", "1/2/3", "1.5/2", "1.2.3", "1e3", " 1", "1,5")
+  expect Fraction.read(text) is none
+}
+
+test "a literal is a fraction" {
+  mass: Fraction = "12.5"
+  expect mass.add("1/3") == Fraction(77, 6)
+}
+
+test "what's written reads back" (numerator: u32, denominator: Positive) {
+  number = Fraction(numerator, denominator)
+  expect Fraction.read("{number}") == number
+  expect json.decode<Fraction>(json.encode(number)) == number
+}
+
+test "a number that's too long to take from outside can still be saved as bytes" {
+  long = Fraction.from_big(power_of_ten(6000), Nat.from_u64(3)) else panic("3 isn't 0")
+  expect Fraction.read("{long}") is none
+  expect bytes.try_decode<Fraction>(bytes.encode(long)) == long
+}
+
+test "rounding for display" {
+  expect Fraction(2, 3).to_fixed(2) == "0.67" and Fraction(2, 3).to_fixed(2, :down) == "0.66"
+  expect Fraction(5, 2).to_fixed(0) == "3" and Fraction(5, 2).to_fixed(0, :half_even) == "2"
+  expect Fraction(9999, 1000).to_fixed(2) == "10.00" and Fraction(0).to_fixed(1) == "0.0"
+  expect Fraction(1, 3).to_float() == 1.0 / 3.0
 }

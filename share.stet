@@ -1,0 +1,77 @@
+// Parts of a whole. They have a type of their own, so that one can't be passed for a mass.
+
+import big
+import system
+import type_parts { Nothing }
+import ./fraction { Fraction }
+import ./ratio { Ratio }
+
+// An exact number from 0 to 1, such as a concentration or a recovery rate.
+pub type Share { pub readonly fraction: Fraction }
+  claim @fraction.numerator.value() <= @fraction.denominator.value()
+
+Share is Equal
+
+// The share's value, for use in claims.
+pub spec fn Share.value(self) -> Ratio { @fraction.value() }
+
+// Returns `part` out of `whole`, as in `Share(1, 3)`.
+pub fn Share.new(part: Int, whole: Int) -> Share {
+  require 0 <= part <= whole, whole > 0
+
+  claim result.value().equals(Ratio { top: part, bottom: whole })
+
+  Share { fraction: Fraction(part, whole) }
+}
+
+// Returns a fraction as a share, or none if it's more than 1.
+pub fn Share.from_fraction(take number: Fraction) -> Share? {
+  claim (result is none) == (number.value().top > number.value().bottom)
+  claim if result is some(share) { share.fraction == number }
+
+  if number.numerator.compare(number.denominator) > 0 { none } else { Share { fraction: number } }
+}
+
+// Returns -1, 0 or 1, as this share is less than, equal to or greater than `other`.
+pub fn Share.compare(self, other: Share) -> Int {
+  claim -1 <= result <= 1
+  claim (result < 0) == @value().is_below(other.value())
+  claim (result == 0) == @value().equals(other.value())
+
+  @fraction.compare(other.fraction)
+}
+
+// Returns a rounded percentage, such as "33.3%", for showing to people.
+pub fn Share.to_percent(self, places: Size, rounding: Round = :half_up) -> Text {
+  "{@percentage().to_fixed(places, rounding)}%"
+}
+
+// A share prints as a percentage if that's exact, as in "12.5%", and otherwise as "1/3". `read`
+// accepts a fraction's text, with or without a % after it, so "0.5" is the same as "50%".
+pub Share is Shown, FromText {
+  misfit = "must be a share from 0 to 1, such as 12.5%, 0.125 or 1/8"
+
+  fn text(self) -> Text {
+    if @percentage().finite_decimal() is some(digits) { "{digits}%" } else { "{@fraction}" }
+  }
+
+  fn read(text: Str) -> Share? { parse(text, big.max_decimal_digits) }
+  fn read_saved(text: Str) -> Share? { parse(text, system.no_limit) }
+}
+
+// Where a Share is expected, a literal such as "12.5%" is one. It's checked when you build.
+pub Share is FromLiteral<()> {
+  fn plan(pieces: [Str], _known: [Nothing?]) -> Share fails Refused {
+    Share.read(pieces[0])
+      else fail Refused { message: "expected a share from 0 to 1, such as 12.5%, 0.125 or 1/8" }
+  }
+
+  fn fill(plan: Share, .._holes: ()) -> Share { plan }
+}
+
+fn Share.percentage(self) -> Fraction { @fraction.mul(Fraction(100)) }
+
+fn parse(text: Str, max_digits: Size) -> Share? {
+  number = try fraction.parse(text.trim_suffix("%"), max_digits)
+  Share.from_fraction(if text.ends_with("%") { number.mul(Fraction(1, 100)) } else { number })
+}

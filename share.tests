@@ -1,0 +1,24 @@
+import json
+
+test "a share can be written in three ways" {
+  expect Share.read(each("12.5%", "0.125", "1/8", "25/2%")) == Share(1, 8)
+}
+
+test "a share runs from nothing to everything" {
+  expect Share.read("0%") == Share(0, 1) and Share.read("100%") == Share(1, 1)
+  expect Share.read(each("100.0001%", "12.5", "4/3", "-1%", "%", "5%%", "5 %")) is none
+}
+
+test "a share prints exactly, unless it's asked to round" {
+  third: Share = "1/3"
+  expect "{Share(1, 8)} {third} {Share(0, 1)} {Share(1, 1)}" == "12.5% 1/3 0% 100%"
+  expect third.to_percent(1) == "33.3%" and third.to_percent(0, :up) == "34%"
+}
+
+test "what's written reads back" (part: u16, rest: u16) {
+  share = Share(part, Int(part) + rest + 1)
+  expect Share.read("{share}") == share
+  expect json.decode<Share>(json.encode(share)) == share
+}
+
+expect Share(1, 3).compare(Share(1, 2)) < 0 and Share(2, 4).compare("50%") == 0

@@ -2,9 +2,11 @@
 
 pub module
 
-import ./fraction
+import big { Nat }
+import ./fraction { divide_exactly, in_lowest_terms }
 import ./ratio
 import ./share
+import ./tally { Tally }
 
 // An exact number that's 0 or more.
 pub type Fraction = fraction.Fraction
@@ -17,3 +19,116 @@ pub type Share = share.Share
 
 // The numbers that the claims are written in. Only proofs can use them.
 pub type Ratio = ratio.Ratio
+
+// An amount of material, which has a mass of each component. Two mixtures are `==` if those masses
+// are. A component that has no mass is the same as one that was never there.
+//
+// Masses are counted in grains, and `scale` is the number of grains in a unit of mass. It's always
+// the smallest that makes each count whole, which keeps the numbers short and lets `==` work.
+pub type Mixture<C: Key + Copy + Owned> { grains: Tally<C>, scale: Nat }
+  claim @scale.value() > 0
+
+Mixture is Equal
+
+// A component's mass, for use in claims.
+pub spec fn Mixture.mass(self, component: C) -> Ratio {
+  Ratio { top: @grains.count(component), bottom: @scale.value() }
+}
+
+// The sum of the components' masses, for use in claims.
+pub spec fn Mixture.total_mass(self) -> Ratio {
+  Ratio { top: @grains.total.value(), bottom: @scale.value() }
+}
+
+// The sum of the masses that a list gives for a component.
+pub spec fn listed_mass<C: Key + Copy + Owned>(masses: [(C, Mass)], component: C) -> Ratio {
+  (listed, mass) = masses.last() else return Ratio { top: 0, bottom: 1 }
+  before = listed_mass(masses[..masses.size - 1], component)
+  if listed == component { before.plus(mass.value()) } else { before }
+}
+
+// Returns a mixture with nothing in it.
+pub fn Mixture.new() -> Mixture<C> {
+  claim result.total_mass().is_zero()
+  claim every component: C { result.mass(component).is_zero() }
+
+  Mixture { grains: Tally.new(), scale: Nat.from_u64(1) }
+}
+
+// Returns a mixture with these masses. If a component is listed more than once, its masses are
+// added up.
+pub fn Mixture.of(masses: [(C, Mass)]) -> Mixture<C> {
+  claim every component: C {
+    result.mass(component).equals(listed_mass(masses, component))
+  }
+
+  var scale = Nat.from_u64(1)
+  for (_, mass) in masses { scale = common_multiple(scale, mass.denominator) }
+
+  var grains = Tally<C>.new()
+  for done, (component, mass) in masses {
+    invariant every other: C {
+      Ratio { top: grains.count(other), bottom: scale.value() }.equals(
+        listed_mass(masses[..done], other)
+      )
+    }
+
+    grains.add(component, mass.numerator.mul(divide_exactly(scale, mass.denominator)))
+  }
+
+  from_grains(grains, scale)
+}
+
+// Returns a component's mass, which is 0 if the mixture has none of it.
+pub fn Mixture.mass_of(self, component: C) -> Mass {
+  claim result.value().equals(@mass(component))
+
+  in_lowest_terms(@grains.get(component), @scale)
+}
+
+// Returns the mass of the whole mixture.
+pub fn Mixture.total(self) -> Mass {
+  claim result.value().equals(@total_mass())
+
+  in_lowest_terms(@grains.total, @scale)
+}
+
+pub fn Mixture.is_empty(self) -> Bool {
+  claim result == @total_mass().is_zero()
+
+  @grains.total.is_zero()
+}
+
+// Returns each component that's present with its mass, in the order that they were added.
+pub fn Mixture.masses(self) -> List<(C, Mass)> {
+  @grains.counts.map((component, count) => (component, in_lowest_terms(count, @scale)))
+}
+
+// A mixture prints as "water: 85, sugar: 12.5".
+pub Mixture<C: Shown> is Shown {
+  fn text(self) -> Text {
+    if @is_empty() { return "nothing" }
+    @masses().map(((component, mass)) => "{component}: {mass}").join(", ")
+  }
+}
+
+fn from_grains<C: Key + Copy + Owned>(take grains: Tally<C>, scale: Nat) -> Mixture<C> {
+  proved require scale.value() > 0
+
+  claim result.total_mass().equals(Ratio { top: (old grains).total.value(), bottom: scale.value() })
+  claim every component: C {
+    result.mass(component)
+      .equals(Ratio { top: (old grains).count(component), bottom: scale.value() })
+  }
+
+  common = grains.common_factor(scale)
+  grains.divide(common)
+  Mixture { grains, scale: divide_exactly(scale, common) }
+}
+
+// Returns the least common multiple.
+fn common_multiple(a: Nat, b: Nat) -> Nat {
+  claim if a.value() > 0 and b.value() > 0 { result.value() > 0 }
+
+  a.mul(divide_exactly(b, a.gcd(b)))
+}

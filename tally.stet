@@ -1,0 +1,84 @@
+// Whole numbers of grains, by component. A mixture is a tally and a size of grain, so the loops
+// here need no fractions, and no greatest common divisor for each component.
+
+import big { Nat }
+import ./fraction { divide_exactly }
+
+// A component whose count is 0 has no entry, so `==` compares what's there.
+pub type Tally<C: Key + Copy + Owned> { pub readonly counts: Map<C, Nat>, pub readonly total: Nat }
+  claim @total.value() == @counts.values().sum(count => count.value())
+
+pub spec fn Tally.count(self, component: C) -> Int {
+  claim result >= 0
+
+  if @counts.get(component) is some(count) { count.value() } else { 0 }
+}
+
+pub fn Tally.new() -> Tally<C> {
+  claim result.total.value() == 0
+  claim every component: C { result.count(component) == 0 }
+
+  Tally { counts: Map(), total: Nat.zero() }
+}
+
+pub fn Tally.get(self, component: C) -> Nat {
+  claim result.value() == @count(component) <= @total.value()
+
+  @counts.get(component) else Nat.zero()
+}
+
+pub fn Tally.add(edit self, component: C, count: Nat) {
+  claim @total.value() == (old @total).value() + count.value()
+  claim every other: C {
+    @count(other) == (old self).count(other) + if other == component { count.value() } else { 0 }
+  }
+
+  if count.is_zero() { return }
+  @counts[component] = @get(component).add(count)
+  @total = @total.add(count)
+}
+
+// Returns the greatest number that divides `number` and every count.
+pub fn Tally.common_factor(self, number: Nat) -> Nat {
+  // The total often settles it, which saves looking at the counts.
+  var common = number.gcd(@total)
+  for _, count in @counts {
+    if common.to_u64() == 1 { break }
+    common = common.gcd(count)
+  }
+
+  common
+}
+
+// Divides each count by a factor that they all have.
+pub fn Tally.divide(edit self, factor: Nat) {
+  claim @total.value() * factor.value() == (old @total).value()
+  claim every component: C {
+    @count(component) * factor.value() == (old self).count(component)
+  }
+
+  if factor.to_u64() == 1 { return }
+  spec before = @counts.entry_list()
+  for done in 0..@counts.size {
+    spec now = @counts.entry_list()
+
+    invariant now.size == before.size and every i in 0..now.size { now[i].key == before[i].key }
+    invariant every i in 0..done {
+      now[i].value.value() * factor.value() == before[i].value.value()
+    }
+
+    invariant every i in done..now.size { now[i].value == before[i].value }
+
+    @counts.value_at(done) = divide_exactly(@counts.value_at(done), factor)
+  }
+
+  @total = divide_exactly(@total, factor)
+  proof sum_of_multiples(@counts.values(), (old @counts).values(), factor.value())
+}
+
+proof fn sum_of_multiples(counts: [Nat], multiples: [Nat], factor: Int) {
+  require counts.size == multiples.size
+  require every i in 0..counts.size { counts[i].value() * factor == multiples[i].value() }
+
+  claim counts.sum(count => count.value()) * factor == multiples.sum(count => count.value())
+}

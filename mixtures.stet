@@ -2,6 +2,8 @@
 
 pub module
 
+part pouring
+
 import big { Nat }
 import ./fraction { divide_exactly, in_lowest_terms }
 import ./ratio
@@ -65,18 +67,16 @@ pub fn Mixture.of(masses: [(C, Mass)]) -> Mixture<C> {
   var scale = Nat.from_u64(1)
   for (_, mass) in masses { scale = common_multiple(scale, mass.denominator) }
 
-  var grains = Tally<C>.new()
+  var mixture = Mixture { grains: Tally<C>.new(), scale }
   for done, (component, mass) in masses {
-    invariant every other: C {
-      Ratio { top: grains.count(other), bottom: scale.value() }.equals(
-        listed_mass(masses[..done], other)
-      )
-    }
+    invariant mixture.scale == scale
+    invariant every each: C { mixture.mass(each).equals(listed_mass(masses[..done], each)) }
 
-    grains.add(component, mass.numerator.mul(divide_exactly(scale, mass.denominator)))
+    mixture.grains.add(component, mass.numerator.mul(divide_exactly(scale, mass.denominator)))
   }
 
-  from_grains(grains, scale)
+  mixture.reduce()
+  mixture
 }
 
 // Returns a component's mass, which is 0 if the mixture has none of it.
@@ -112,18 +112,14 @@ pub Mixture<C: Shown> is Shown {
   }
 }
 
-fn from_grains<C: Key + Copy + Owned>(take grains: Tally<C>, scale: Nat) -> Mixture<C> {
-  proved require scale.value() > 0
+// Changes to the smallest scale that keeps each count whole. Every change has to end with this.
+fn Mixture.reduce(edit self) {
+  claim @total_mass().equals((old self).total_mass())
+  claim every component: C { @mass(component).equals((old self).mass(component)) }
 
-  claim result.total_mass().equals(Ratio { top: (old grains).total.value(), bottom: scale.value() })
-  claim every component: C {
-    result.mass(component)
-      .equals(Ratio { top: (old grains).count(component), bottom: scale.value() })
-  }
-
-  common = grains.common_factor(scale)
-  grains.divide(common)
-  Mixture { grains, scale: divide_exactly(scale, common) }
+  common = @grains.common_factor(@scale)
+  @grains.divide(common)
+  @scale = divide_exactly(@scale, common)
 }
 
 // Returns the least common multiple.

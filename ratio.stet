@@ -16,3 +16,8 @@ pub spec fn Ratio.plus(self, other: Ratio) -> Ratio {
 pub spec fn Ratio.times(self, other: Ratio) -> Ratio {
   Ratio { top: @top * other.top, bottom: @bottom * other.bottom }
 }
+
+pub proof fn equals_is_transitive(a: Ratio, b: Ratio, c: Ratio) {
+  about a.equals(b), b.equals(c)
+  claim if a.equals(b) and b.equals(c) { a.equals(c) }
+}

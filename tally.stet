@@ -38,6 +38,40 @@ pub fn Tally.add(edit self, component: C, count: Nat) {
   @total = @total.add(count)
 }
 
+// Adds each of `other`'s counts, multiplied by `factor`.
+pub fn Tally.add_all(edit self, other: Tally<C>, factor: Nat) {
+  claim @total.value() == (old @total).value() + other.total.value() * factor.value()
+  claim every component: C {
+    @count(component) == (old self).count(component) + other.count(component) * factor.value()
+  }
+
+  for component, count in other.counts {
+    spec pending = _rest.entry_list().sum(entry => entry.value.value())
+
+    invariant @total.value()
+      == (old @total).value() + (other.total.value() - pending) * factor.value()
+    invariant every each: C {
+      @count(each)
+        == (old self).count(each)
+          + if _rest.has(each) { 0 } else { other.count(each) * factor.value() }
+    }
+
+    @add(component, count.mul(factor))
+  }
+}
+
+pub fn Tally.multiply(edit self, factor: Nat) {
+  claim @total.value() == (old @total).value() * factor.value()
+  claim every component: C {
+    @count(component) == (old self).count(component) * factor.value()
+  }
+
+  if factor.to_u64() == 1 { return }
+  var product = Tally<C>.new()
+  product.add_all(self, factor)
+  self = product
+}
+
 // Returns the greatest number that divides `number` and every count.
 pub fn Tally.common_factor(self, number: Nat) -> Nat {
   // The total often settles it, which saves looking at the counts.

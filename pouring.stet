@@ -1,0 +1,46 @@
+// Putting mixtures together.
+
+part of mixtures
+
+// The sum of a component's masses in some mixtures.
+pub spec fn combined_mass<C: Key + Copy + Owned>(mixtures: [Mixture<C>], component: C) -> Ratio {
+  last = mixtures.last() else return Ratio { top: 0, bottom: 1 }
+  combined_mass(mixtures[..mixtures.size - 1], component).plus(last.mass(component))
+}
+
+// Whether each component's mass in this mixture is the sum of its masses in `a` and `b`.
+pub spec fn Mixture.is_sum_of(self, a: Mixture<C>, b: Mixture<C>) -> Bool {
+  @total_mass().equals(a.total_mass().plus(b.total_mass())) and every component: C {
+    @mass(component).equals(a.mass(component).plus(b.mass(component)))
+  }
+}
+
+// Adds all of `other` to this mixture. Like any argument, `other` itself is left as it was.
+pub fn Mixture.pour(edit self, other: Mixture<C>) {
+  claim @is_sum_of(old self, other)
+
+  scale = common_multiple(@scale, other.scale)
+  @grains.multiply(divide_exactly(scale, @scale))
+  @grains.add_all(other.grains, divide_exactly(scale, other.scale))
+  @scale = scale
+  prove @is_sum_of(old self, other)
+  @reduce()
+}
+
+// Returns what you get by pouring all of these together.
+pub fn Mixture.blend(mixtures: [Mixture<C>]) -> Mixture<C> {
+  claim every component: C {
+    result.mass(component).equals(combined_mass(mixtures, component))
+  }
+
+  var blend = Mixture<C>.new()
+  for done, mixture in mixtures {
+    invariant every component: C {
+      blend.mass(component).equals(combined_mass(mixtures[..done], component))
+    }
+
+    blend.pour(mixture)
+  }
+
+  blend
+}

@@ -2,7 +2,7 @@
 
 pub module
 
-part pouring
+part pouring, portions
 
 import big { Nat }
 import ./fraction { divide_exactly, in_lowest_terms }

@@ -21,3 +21,47 @@ pub proof fn equals_is_transitive(a: Ratio, b: Ratio, c: Ratio) {
   about a.equals(b), b.equals(c)
   claim if a.equals(b) and b.equals(c) { a.equals(c) }
 }
+
+pub proof fn equal_terms_have_equal_sums(a: Ratio, b: Ratio, c: Ratio, d: Ratio) {
+  claim if a.equals(b) and c.equals(d) { a.plus(c).equals(b.plus(d)) }
+}
+
+pub proof fn equal_factors_have_equal_products(a: Ratio, b: Ratio, c: Ratio, d: Ratio) {
+  claim if a.equals(b) and c.equals(d) { a.times(c).equals(b.times(d)) }
+}
+
+// A share of something, and its complement's share of the same thing, add up to that thing.
+pub proof fn parts_make_the_whole(
+  whole: Ratio,
+  part: Ratio,
+  rest: Ratio,
+  share: Ratio,
+  complement: Ratio,
+) {
+  about part.equals(whole.times(share)), rest.equals(whole.times(complement))
+  claim if part.equals(whole.times(share))
+      and rest.equals(whole.times(complement))
+      and complement.plus(share).equals(Ratio { top: 1, bottom: 1 }) {
+    whole.equals(part.plus(rest))
+  } by {
+    equal_terms_have_equal_sums(part, whole.times(share), rest, whole.times(complement))
+    prove whole.times(share).plus(whole.times(complement)).equals(whole)
+  }
+}
+
+// Scaling a whole by `wanted / whole` gives what was wanted, and scales each part in proportion.
+pub proof fn scaling_keeps_proportions(
+  part: Ratio,
+  scaled: Ratio,
+  whole: Ratio,
+  wanted: Ratio,
+  factor: Ratio,
+) {
+  claim if scaled.equals(part.times(factor)) and factor.times(whole).equals(wanted) {
+    scaled.times(whole).equals(part.times(wanted))
+  } by {
+    equal_factors_have_equal_products(scaled, part.times(factor), whole, whole)
+    equal_factors_have_equal_products(part, part, factor.times(whole), wanted)
+    prove part.times(factor).times(whole) == part.times(factor.times(whole))
+  }
+}

@@ -32,6 +32,14 @@ pub fn Share.from_fraction(take number: Fraction) -> Share? {
   if number.numerator.compare(number.denominator) > 0 { none } else { Share { fraction: number } }
 }
 
+// Returns what's left of the whole, which is 1 minus this share.
+pub fn Share.complement(self) -> Share {
+  claim result.value().plus(@value()).equals(Ratio { top: 1, bottom: 1 })
+
+  rest = @fraction.denominator.checked_sub(@fraction.numerator) else panic("a share is at most 1")
+  Share { fraction: fraction.in_lowest_terms(rest, @fraction.denominator) }
+}
+
 // Returns -1, 0 or 1, as this share is less than, equal to or greater than `other`.
 pub fn Share.compare(self, other: Share) -> Int {
   claim -1 <= result <= 1

@@ -22,3 +22,4 @@ test "what's written reads back" (part: u16, rest: u16) {
 }
 
 expect Share(1, 3).compare(Share(1, 2)) < 0 and Share(2, 4).compare("50%") == 0
+expect Share(1, 3).complement() == "2/3" and Share(1, 1).complement() == "0%"

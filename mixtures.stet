@@ -2,7 +2,7 @@
 
 pub module
 
-part pouring, portions
+part pouring, portions, separating
 
 import big { Nat }
 import ./fraction { divide_exactly, in_lowest_terms }

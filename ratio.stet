@@ -23,6 +23,7 @@ pub proof fn equals_is_transitive(a: Ratio, b: Ratio, c: Ratio) {
 }
 
 pub proof fn equal_terms_have_equal_sums(a: Ratio, b: Ratio, c: Ratio, d: Ratio) {
+  about a.equals(b), c.equals(d), a.plus(c), b.plus(d)
   claim if a.equals(b) and c.equals(d) { a.plus(c).equals(b.plus(d)) }
 }
 

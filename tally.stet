@@ -3,6 +3,7 @@
 
 import big { Nat }
 import ./fraction { divide_exactly }
+import ./share { Share }
 
 // A component whose count is 0 has no entry, so `==` compares what's there.
 pub type Tally<C: Key + Copy + Owned> { pub readonly counts: Map<C, Nat>, pub readonly total: Nat }
@@ -70,6 +71,59 @@ pub fn Tally.multiply(edit self, factor: Nat) {
   var product = Tally<C>.new()
   product.add_all(self, factor)
   self = product
+}
+
+// Cuts each grain into `pieces`, and returns the pieces that its component's rate takes and those
+// that it leaves. Each of those rates has to take a whole number of them.
+pub fn Tally.split(self, pieces: Nat, rates: Map<C, Share>, others: Share) -> (Tally<C>, Tally<C>) {
+  claim result.0.total.value() + result.1.total.value() == @total.value() * pieces.value()
+  claim every component: C {
+    is_split(
+      @count(component) * pieces.value(),
+      rates.get(component) else others,
+      result.0.count(component),
+      result.1.count(component),
+    )
+  }
+
+  var taken = Tally<C>.new(), left = Tally<C>.new()
+  for component, count in @counts {
+    spec pending = _rest.entry_list().sum(entry => entry.value.value())
+
+    invariant taken.total.value() + left.total.value()
+      == (@total.value() - pending) * pieces.value()
+    invariant every each: C {
+      if _rest.has(each) {
+        taken.count(each) == 0 and left.count(each) == 0
+      } else {
+        is_split(
+          @count(each) * pieces.value(),
+          rates.get(each) else others,
+          taken.count(each),
+          left.count(each),
+        )
+      }
+    }
+
+    rate = rates.get(component) else others
+    pieces_taken = divide_exactly(pieces, rate.fraction.denominator).mul(rate.fraction.numerator)
+    pieces_left = pieces.checked_sub(pieces_taken) else panic("a rate is at most 1")
+    prove is_split(
+      count.value() * pieces.value(),
+      rate,
+      count.value() * pieces_taken.value(),
+      count.value() * pieces_left.value(),
+    )
+    taken.add(component, count.mul(pieces_taken))
+    left.add(component, count.mul(pieces_left))
+  }
+
+  (taken, left)
+}
+
+// Whether `taken` is `rate` of `whole`, and `left` is the rest.
+pub spec fn is_split(whole: Int, rate: Share, taken: Int, left: Int) -> Bool {
+  taken + left == whole and taken * rate.value().bottom == whole * rate.value().top
 }
 
 // Returns the greatest number that divides `number` and every count.

@@ -1,0 +1,34 @@
+// Taking a different share of each component, as a sieve, a still or a cream separator does.
+
+part of mixtures
+
+// Removes each component at its own recovery rate, and returns what was recovered. The rest stays
+// in this mixture. `others` is the rate of any component that isn't in `rates`.
+pub fn Mixture.separate(edit self, rates: Map<C, Share>, others: Share) -> Mixture<C> {
+  claim (old self).is_sum_of(result, self)
+  claim every component: C {
+    rate = rates.get(component) else others
+    result.mass(component).equals((old self).mass(component).times(rate.value()))
+  }
+
+  // Each grain is cut into enough pieces for every rate to take a whole number of them.
+  var pieces = Nat.from_u64(1)
+  for component, _ in @grains.counts {
+    rate = rates.get(component) else others
+    pieces = common_multiple(pieces, rate.fraction.denominator)
+  }
+
+  (taken, left) = @grains.split(pieces, rates, others)
+  scale = @scale.mul(pieces)
+  var recovered = Mixture { grains: taken, scale }
+  self = Mixture { grains: left, scale }
+  prove (old self).is_sum_of(recovered, self)
+  prove every component: C {
+    rate = rates.get(component) else others
+    recovered.mass(component).equals((old self).mass(component).times(rate.value()))
+  }
+
+  recovered.reduce()
+  @reduce()
+  recovered
+}

@@ -2,7 +2,7 @@
 
 pub module
 
-part pouring, portions, separating
+part pouring, portions, separating, shares
 
 import big { Nat }
 import ./fraction { divide_exactly, in_lowest_terms }

@@ -90,3 +90,24 @@ test "a perfect separation leaves no trace, and a rate for what's absent does no
   steam = brine.separate(Map.of_pairs([(:water, "100%"), (:fat, "1/7")]), others: "0%")
   expect steam == mix([(:water, "0.9")]) and brine == mix([(:salt, "2")])
 }
+
+test "shares are of the whole, or of what isn't left out" {
+  milk = mix([(:water, "88"), (:fat, "4"), (:sugar, "8")])
+  expect milk.share_of(:fat) == "4%" and milk.share_of(:salt) == "0%"
+  expect milk.share_of(:fat, leaving_out: [:water]) == "1/3"
+  expect milk.shares() == [(:water, "88%"), (:fat, "4%"), (:sugar, "8%")]
+  expect milk.shares(leaving_out: [:water]) == [(:fat, "1/3"), (:sugar, "2/3")]
+}
+
+test "what's left out may be repeated, absent, or the component that's asked about" {
+  milk = mix([(:water, "88"), (:fat, "4"), (:sugar, "8")])
+  expect milk.share_of(:fat, leaving_out: [:water, :salt, :water]) == "1/3"
+  expect milk.share_of(:water, leaving_out: [:water]) == "0%"
+}
+
+test "there are no shares of nothing" {
+  water = mix([(:water, "1")])
+  expect mix([]).share_of(:salt) is none and mix([]).shares().is_empty()
+  expect water.share_of(:salt, leaving_out: [:water]) is none
+  expect water.shares(leaving_out: [:water]).is_empty()
+}

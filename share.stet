@@ -1,6 +1,6 @@
 // Parts of a whole. They have a type of their own, so that one can't be passed for a mass.
 
-import big
+import big { Nat }
 import system
 import type_parts { Nothing }
 import ./fraction { Fraction }
@@ -30,6 +30,16 @@ pub fn Share.from_fraction(take number: Fraction) -> Share? {
   claim if result is some(share) { share.fraction == number }
 
   if number.numerator.compare(number.denominator) > 0 { none } else { Share { fraction: number } }
+}
+
+// Returns the share that `part` is of `whole`, for code that knows it to be one.
+pub fn of_whole(part: Nat, whole: Nat) -> Share {
+  proved require whole.value() > 0
+
+  claim result.value().equals(Ratio { top: part.value(), bottom: whole.value() })
+
+  Share.from_fraction(fraction.in_lowest_terms(part, whole))
+    else panic("a part is at most the whole")
 }
 
 // Returns what's left of the whole, which is 1 minus this share.

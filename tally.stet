@@ -15,6 +15,13 @@ pub spec fn Tally.count(self, component: C) -> Int {
   if @counts.get(component) is some(count) { count.value() } else { 0 }
 }
 
+// The sum of these components' counts. One that's listed twice is only counted once.
+pub spec fn Tally.count_among(self, components: [C]) -> Int {
+  last = components.last() else return 0
+  earlier = components[..components.size - 1]
+  @count_among(earlier) + if earlier.has(last) { 0 } else { @count(last) }
+}
+
 pub fn Tally.new() -> Tally<C> {
   claim result.total.value() == 0
   claim every component: C { result.count(component) == 0 }
@@ -26,6 +33,23 @@ pub fn Tally.get(self, component: C) -> Nat {
   claim result.value() == @count(component) <= @total.value()
 
   @counts.get(component) else Nat.zero()
+}
+
+// Returns the total of every component but these.
+pub fn Tally.total_without(self, components: [C]) -> Nat {
+  claim result.value() == @total.value() - @count_among(components)
+
+  var seen = Set<C>(), rest = copy @total
+  for done, component in components {
+    invariant rest.value() == @total.value() - @count_among(components[..done])
+    invariant every each: C { seen.has(each) == components[..done].has(each) }
+
+    if seen.has(component) { continue }
+    seen.add(component)
+    rest = rest.checked_sub(@get(component)) else panic("the total includes every count")
+  }
+
+  rest
 }
 
 pub fn Tally.add(edit self, component: C, count: Nat) {

@@ -66,3 +66,9 @@ pub proof fn scaling_keeps_proportions(
     prove part.times(factor).times(whole) == part.times(factor.times(whole))
   }
 }
+
+pub proof fn equal_ratios_compare_alike(a: Ratio, b: Ratio, other: Ratio) {
+  claim if a.equals(b) { a.is_below(other) == b.is_below(other) }
+  claim if a.equals(b) { other.is_below(a) == other.is_below(b) }
+  claim if a.equals(b) { other.equals(a) == other.equals(b) }
+}

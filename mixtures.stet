@@ -2,9 +2,10 @@
 
 pub module
 
-part pouring, portions, separating, shares
+part pouring, portions, separating, shares, targets
 
 import big { Nat }
+import ./dosing { Concentration, Dosing }
 import ./fraction { divide_exactly, in_lowest_terms }
 import ./ratio
 import ./share
@@ -18,6 +19,12 @@ pub type Mass = Fraction
 
 // An exact number from 0 to 1, such as a concentration or a recovery rate.
 pub type Share = share.Share
+
+// How much of an additive may be used: `:unlimited`, or only what's `:on_hand`.
+pub type Supply = dosing.Supply
+
+// The range of shares that an additive can give.
+pub type Reach = dosing.Reach
 
 // The numbers that the claims are written in. Only proofs can use them.
 pub type Ratio = ratio.Ratio

@@ -111,3 +111,54 @@ test "there are no shares of nothing" {
   expect water.share_of(:salt, leaving_out: [:water]) is none
   expect water.shares(leaving_out: [:water]).is_empty()
 }
+
+test "Pearson's square: 1000 of 3% milk takes 200/3 of 35% cream to reach 5%" {
+  var milk = mix([(:water, "970"), (:fat, "30")])
+  cream = mix([(:water, "6.5"), (:fat, "3.5")])
+  addition = milk.addition_for(:fat, "5%", cream)
+  expect addition.total() == "200/3" and addition.shares() == cream.shares()
+  milk.pour(addition)
+  expect milk.share_of(:fat) == "5%"
+  expect milk.addition_for(:fat, "5%", cream).is_empty()
+}
+
+test "a target can be a share of the dry mass" {
+  var dough = mix([(:water, "50"), (:fat, "9"), (:sugar, "1")])
+  addition = dough.addition_for(:sugar, "25%", mix([(:water, "3"), (:sugar, "1")]), [:water])
+  expect addition == mix([(:water, "6"), (:sugar, "2")])
+  dough.pour(addition)
+  expect dough.share_of(:sugar, leaving_out: [:water]) == "25%"
+}
+
+test "an unreachable target is refused with the range that can be reached" {
+  tea = mix([(:water, "9"), (:sugar, "1")])
+  syrup = mix([(:water, "5"), (:sugar, "5")])
+  wanted: Share = each("5%", "50%", "60%")
+  range = Reach { current: "10%", limit: "50%", includes_limit: false }
+  expect tea.reach(:sugar, syrup) == range
+  _ = tea.addition_for(:sugar, wanted, syrup) catch Unreachable(refusal) {
+    expect refusal == Unreachable { target: wanted, reach: range }
+    expect "{refusal}"
+      == "can't reach {wanted}: the share can be from 10% up to, but not including, 50%"
+    return
+  }
+
+  expect false
+}
+
+test "an addition can be limited to what's on hand" {
+  tea = mix([(:water, "9"), (:sugar, "1")])
+  syrup = mix([(:water, "5"), (:sugar, "5")])
+  expect tea.addition_for(:sugar, "30%", syrup, supply: :on_hand) == syrup
+  expect tea.addition_for(:sugar, "40%", syrup) == syrup.scaled("3")
+  expect tea.addition_for(:sugar, "40%", syrup, supply: :on_hand) fails Unreachable { .. }
+  expect tea.reach(:sugar, syrup, supply: :on_hand)
+    == Reach { current: "10%", limit: "30%", includes_limit: true }
+}
+
+test "a mixture with nothing in view has no share to adjust" {
+  syrup = mix([(:water, "5"), (:sugar, "5")])
+  expect mix([]).addition_for(:sugar, "50%", syrup) fails NoShare {}
+  expect mix([(:water, "1")]).addition_for(:sugar, "50%", syrup, [:water]) fails NoShare {}
+  expect mix([]).reach(:sugar, syrup) is none
+}

@@ -72,3 +72,9 @@ pub proof fn equal_ratios_compare_alike(a: Ratio, b: Ratio, other: Ratio) {
   claim if a.equals(b) { other.is_below(a) == other.is_below(b) }
   claim if a.equals(b) { other.equals(a) == other.equals(b) }
 }
+
+pub proof fn same_bottom_cancels(part: Ratio, whole: Ratio, share: Ratio) {
+  require part.bottom == whole.bottom
+
+  claim part.equals(whole.times(share)) == (part.top * share.bottom == whole.top * share.top)
+}

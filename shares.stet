@@ -2,20 +2,32 @@
 
 part of mixtures
 
-// A component's share of all that isn't left out, for use in claims. It's none if that's nothing.
-pub spec fn Mixture.share(self, component: C, leaving_out: [C]) -> Ratio? {
-  part = if leaving_out.has(component) { 0 } else { @grains.count(component) }
-  whole = @grains.total.value() - @grains.count_among(leaving_out)
-  if whole > 0 { Ratio { top: part, bottom: whole } } else { none }
+// A component's mass, or 0 if it's left out, for use in claims.
+pub spec fn Mixture.mass_in_view(self, component: C, leaving_out: [C]) -> Ratio {
+  if leaving_out.has(component) {
+    Ratio { top: 0, bottom: @scale.value() }
+  } else {
+    @mass(component)
+  }
+}
+
+// The mass of all that isn't left out, for use in claims.
+pub spec fn Mixture.total_in_view(self, leaving_out: [C]) -> Ratio {
+  Ratio { top: @grains.total.value() - @grains.count_among(leaving_out), bottom: @scale.value() }
+}
+
+// Whether a component is exactly this share of all that isn't left out.
+pub spec fn Mixture.has_share(self, component: C, exact: Ratio, leaving_out: [C]) -> Bool {
+  whole = @total_in_view(leaving_out)
+  whole.top > 0 and @mass_in_view(component, leaving_out).equals(whole.times(exact))
 }
 
 // Returns a component's share of the mixture, as if it had none of the components in `leaving_out`.
 // Returns none if that leaves nothing to have a share of.
 pub fn Mixture.share_of(self, component: C, leaving_out: [C] = []) -> Share? {
-  claim (result is none) == (@share(component, leaving_out) is none)
-  claim if result is some(found) and @share(component, leaving_out) is some(exact) {
-    found.value().equals(exact)
-  }
+  claim @total_in_view(leaving_out).top >= 0
+  claim (result is none) == @total_in_view(leaving_out).is_zero()
+  claim if result is some(found) { @has_share(component, found.value(), leaving_out) }
 
   whole = @grains.total_without(leaving_out)
   if whole.is_zero() { return none }

@@ -3,6 +3,7 @@
 pub module
 
 part pouring, portions, separating, shares, targets
+part proofs/pouring_in
 
 import big { Nat }
 import ./dosing { Concentration, Dosing }

@@ -23,7 +23,6 @@ pub proof fn equals_is_transitive(a: Ratio, b: Ratio, c: Ratio) {
 }
 
 pub proof fn equal_terms_have_equal_sums(a: Ratio, b: Ratio, c: Ratio, d: Ratio) {
-  about a.equals(b), c.equals(d), a.plus(c), b.plus(d)
   claim if a.equals(b) and c.equals(d) { a.plus(c).equals(b.plus(d)) }
 }
 
@@ -77,4 +76,36 @@ pub proof fn same_bottom_cancels(part: Ratio, whole: Ratio, share: Ratio) {
   require part.bottom == whole.bottom
 
   claim part.equals(whole.times(share)) == (part.top * share.bottom == whole.top * share.top)
+}
+
+// Whether a part is some share of a whole doesn't depend on how the two are written.
+pub proof fn equal_ratios_have_equal_shares(
+  part: Ratio,
+  whole: Ratio,
+  same_part: Ratio,
+  same_whole: Ratio,
+  share: Ratio,
+) {
+  require part.equals(same_part), whole.equals(same_whole)
+
+  claim (whole.top > 0) == (same_whole.top > 0)
+  claim part.equals(whole.times(share)) == same_part.equals(same_whole.times(share))
+
+  equal_factors_have_equal_products(whole, same_whole, share, share)
+  equal_ratios_compare_alike(whole.times(share), same_whole.times(share), same_part)
+  equal_ratios_compare_alike(part, same_part, whole.times(share))
+}
+
+pub proof fn equals_is_symmetric(a: Ratio, b: Ratio) {
+  about a.equals(b)
+  claim a.equals(b) == b.equals(a)
+}
+
+// A share of something is no more than all of it.
+pub proof fn a_part_fits_in_the_whole(part: Ratio, whole: Ratio, share: Ratio) {
+  require whole.top >= 0, part.equals(whole.times(share))
+
+  claim if share.top <= share.bottom { not whole.is_below(part) }
+
+  equal_ratios_compare_alike(part, whole.times(share), whole)
 }

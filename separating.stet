@@ -28,7 +28,25 @@ pub fn Mixture.separate(edit self, rates: Map<C, Share>, others: Share) -> Mixtu
     recovered.mass(component).equals((old self).mass(component).times(rate.value()))
   }
 
+  spec (first, second) = (recovered, self)
   recovered.reduce()
   @reduce()
+  proof ratio.equal_terms_have_equal_sums(
+    first.total_mass(),
+    recovered.total_mass(),
+    second.total_mass(),
+    @total_mass(),
+  )
+  prove every component: C {
+    (old self).mass(component).equals(recovered.mass(component).plus(@mass(component)))
+  } by {
+    ratio.equal_terms_have_equal_sums(
+      first.mass(component),
+      recovered.mass(component),
+      second.mass(component),
+      @mass(component),
+    )
+  }
+
   recovered
 }

@@ -28,10 +28,32 @@ pub fn Mixture.share_of(self, component: C, leaving_out: [C] = []) -> Share? {
   claim @total_in_view(leaving_out).top >= 0
   claim (result is none) == @total_in_view(leaving_out).is_zero()
   claim if result is some(found) { @has_share(component, found.value(), leaving_out) }
+  claim if result is some(found) {
+    every other: Ratio {
+      @has_share(component, other, leaving_out) == found.value().equals(other)
+    }
+  }
 
   whole = @grains.total_without(leaving_out)
   if whole.is_zero() { return none }
-  share.of_whole(@grains_in_view(component, leaving_out), whole)
+  part = @grains_in_view(component, leaving_out)
+  found = share.of_whole(part, whole)
+  prove every other: Ratio {
+    @has_share(component, other, leaving_out) == found.value().equals(other)
+  } by {
+    ratio.same_bottom_cancels(
+      @mass_in_view(component, leaving_out),
+      @total_in_view(leaving_out),
+      other,
+    )
+    ratio.equal_ratios_compare_alike(
+      found.value(),
+      Ratio { top: part.value(), bottom: whole.value() },
+      other,
+    )
+  }
+
+  found
 }
 
 // Returns each component that's present and isn't in `leaving_out`, with its share, in the order

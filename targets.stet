@@ -72,6 +72,16 @@ pub fn Mixture.addition_for(
     }
   }
 
+  claim if succeeds {
+    every poured: Mixture<C> {
+      if poured.is_sum_of(self, result) { poured.has_share(component, target.value(), leaving_out) }
+    }
+  }
+
+  claim if succeeds and supply is :on_hand {
+    not additive.total_mass().is_below(result.total_mass())
+  }
+
   claim if fails Unreachable { reach, .. } {
     every other: Ratio {
       reach.contains(other) == @can_reach(component, other, additive, leaving_out, supply)
@@ -80,7 +90,29 @@ pub fn Mixture.addition_for(
 
   problem = @dosing(component, additive, leaving_out, supply) else fail NoShare {}
   multiple = problem.multiple_for(target) else fail Unreachable { target, reach: problem.reach() }
-  additive.scaled(multiple)
+  addition = additive.scaled(multiple)
+  proof ratio.a_part_fits_in_the_whole(
+    addition.total_mass(),
+    additive.total_mass(),
+    multiple.value(),
+  )
+  prove every poured: Mixture<C> {
+    if poured.is_sum_of(self, addition) { poured.has_share(component, target.value(), leaving_out) }
+  } by {
+    if poured.is_sum_of(self, addition) {
+      @pouring_agrees(
+        multiple.value(),
+        component,
+        target.value(),
+        additive,
+        leaving_out,
+        addition,
+        poured,
+      )
+    }
+  }
+
+  addition
 }
 
 // Returns the shares of `component` that `addition_for` can reach, or none if it would fail with
@@ -159,6 +191,6 @@ fn Mixture.concentration(self, component: C, leaving_out: [C], factor: Nat) -> C
 
   part = @grains_in_view(component, leaving_out)
   whole = @grains.total_without(leaving_out)
-  if part.compare(whole) > 0 { panic("the total includes every count") }
+  proof @grains.total_covers(leaving_out + [component])
   Concentration { part: part.mul(factor), whole: whole.mul(factor) }
 }

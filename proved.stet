@@ -1,0 +1,102 @@
+// Laws about several calls, written as a user would make them. This file is only here for its
+// proofs, and the package's users can't import it.
+
+import ./mixtures { Fraction, Mixture, Share, Supply }
+import ./ratio
+
+// Pouring in the suggested addition gives exactly the target.
+pub fn hits_the_target(
+  take base: Mixture<Text>,
+  component: Text,
+  target: Share,
+  additive: Mixture<Text>,
+  leaving_out: [Text],
+  supply: Supply,
+) -> Bool {
+  claim result
+
+  addition = base.addition_for(component, target, additive, leaving_out, supply) catch _ {
+    return true
+  }
+
+  base.pour(addition)
+  base.share_of(component, leaving_out) is some(reached) and reached.compare(target) == 0
+}
+
+// Whatever share some amount of the additive gives is in the reach, and isn't refused as a target.
+pub fn accepts_what_pouring_gives(
+  base: Mixture<Text>,
+  component: Text,
+  additive: Mixture<Text>,
+  multiple: Fraction,
+  leaving_out: [Text],
+  supply: Supply,
+) -> Bool {
+  claim result
+
+  if supply is :on_hand and multiple.compare(Fraction(1)) > 0 { return true }
+  reach = base.reach(component, additive, leaving_out, supply) else return true
+  addition = additive.scaled(multiple)
+  var poured = copy base
+  poured.pour(addition)
+  proof base.pouring_agrees(
+    multiple.value(),
+    component,
+    reach.current.value(),
+    additive,
+    leaving_out,
+    addition,
+    poured,
+  )
+  reached = poured.share_of(component, leaving_out) else return false
+  proof base.pouring_agrees(
+    multiple.value(),
+    component,
+    reached.value(),
+    additive,
+    leaving_out,
+    addition,
+    poured,
+  )
+  prove supply.allows(multiple.value())
+  _ = base.addition_for(component, reached, additive, leaving_out, supply) catch _ { return false }
+  reach.has(reached)
+}
+
+// An addition that's limited to what's on hand can always be weighed out of the additive.
+pub fn stays_within_the_supply(
+  base: Mixture<Text>,
+  component: Text,
+  target: Share,
+  take additive: Mixture<Text>,
+  leaving_out: [Text],
+) -> Bool {
+  claim result
+
+  addition = base.addition_for(component, target, additive, leaving_out, :on_hand) catch _ {
+    return true
+  }
+
+  mass = addition.total()
+  proof ratio.equal_ratios_compare_alike(mass.value(), addition.total_mass(), additive.total_mass())
+  _ = additive.take_mass(mass) catch _ { return false }
+  true
+}
+
+// Separating a mixture and pouring the two parts back together restores each component's mass.
+pub fn separating_loses_nothing(
+  before: Mixture<Text>,
+  rates: Map<Text, Share>,
+  others: Share,
+  component: Text,
+) -> Bool {
+  claim result
+
+  var rest = copy before
+  var recovered = rest.separate(rates, others)
+  spec sum = recovered.mass(component).plus(rest.mass(component))
+  prove sum.equals(before.mass(component))
+  recovered.pour(rest)
+  prove recovered.mass(component).equals(before.mass(component))
+  recovered.mass_of(component).compare(before.mass_of(component)) == 0
+}

@@ -162,3 +162,21 @@ test "a mixture with nothing in view has no share to adjust" {
   expect mix([(:water, "1")]).addition_for(:sugar, "50%", syrup, [:water]) fails NoShare {}
   expect mix([]).reach(:sugar, syrup) is none
 }
+
+test "diluting adds just the solvent, and says how much" {
+  var brine = mix([(:water, "7"), (:salt, "2"), (:sugar, "1")])
+  expect brine.dilute(:salt, "3%", solvent: :water) == "170/3"
+  expect brine == mix([(:water, "191/3"), (:salt, "2"), (:sugar, "1")])
+  expect brine.dilute(:salt, "3%", solvent: :water) == "0"
+}
+
+test "diluting can't strengthen a mixture, or remove every trace" {
+  var brine = mix([(:water, "8"), (:salt, "2")])
+  expect brine.dilute(:salt, each("21%", "100%", "0%"), solvent: :water) fails Unreachable { .. }
+  expect brine == mix([(:water, "8"), (:salt, "2")])
+}
+
+test "the solvent's own share can be the target" {
+  var soil = mix([(:salt, "9")])
+  expect soil.dilute(:water, "25%", solvent: :water) == "3"
+}

@@ -100,3 +100,16 @@ pub fn separating_loses_nothing(
   prove recovered.mass(component).equals(before.mass(component))
   recovered.mass_of(component).compare(before.mass_of(component)) == 0
 }
+
+// Diluting gives exactly the target.
+pub fn dilutes_to_the_target(
+  take base: Mixture<Text>,
+  component: Text,
+  target: Share,
+  solvent: Text,
+) -> Bool {
+  claim result
+
+  _ = base.dilute(component, target, solvent) catch _ { return true }
+  base.share_of(component) is some(reached) and reached.compare(target) == 0
+}

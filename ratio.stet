@@ -109,3 +109,13 @@ pub proof fn a_part_fits_in_the_whole(part: Ratio, whole: Ratio, share: Ratio) {
 
   equal_ratios_compare_alike(part, whole.times(share), whole)
 }
+
+pub proof fn multiples_of_zero_are_zero(product: Ratio, zero: Ratio, factor: Ratio) {
+  about product.equals(zero.times(factor))
+  claim if product.equals(zero.times(factor)) and zero.is_zero() { product.is_zero() }
+}
+
+pub proof fn adding_zero_changes_nothing(sum: Ratio, a: Ratio, zero: Ratio) {
+  about sum.equals(a.plus(zero))
+  claim if sum.equals(a.plus(zero)) and zero.is_zero() { sum.equals(a) }
+}

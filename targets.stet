@@ -134,6 +134,45 @@ pub fn Mixture.reach(
   (try @dosing(component, additive, leaving_out, supply)).reach()
 }
 
+// Adds enough pure `solvent` to bring `component` to the share `target`, and returns that mass. To
+// dilute with a mixture, pour in what `addition_for` suggests.
+pub fn Mixture.dilute(edit self, component: C, target: Share, solvent: C) -> Mass
+    fails Unreachable | NoShare {
+  claim succeeds
+    == (not (old self).total_mass().is_zero()
+      and (old self).can_reach(component, target.value(), one_unit_of(solvent), [], :unlimited))
+  claim if fails { identical(self, old self) }
+  claim if succeeds { @has_share(component, target.value(), []) }
+  claim if succeeds {
+    @mass(solvent).equals((old self).mass(solvent).plus(result.value()))
+  }
+
+  claim if succeeds {
+    every other: C {
+      other == solvent or @mass(other).equals((old self).mass(other))
+    }
+  }
+
+  pure = one_unit_of(solvent)
+  prove @total_in_view([]) == @total_mass()
+  addition = @addition_for(component, target, pure)
+  prove every other: C { other == solvent or addition.mass(other).is_zero() }
+  @pour(addition)
+  added = addition.mass_of(solvent)
+  spec before = (old self).mass(solvent)
+  proof ratio.equal_terms_have_equal_sums(before, before, addition.mass(solvent), added.value())
+  added
+}
+
+fn one_unit_of<C: Key + Copy + Owned>(component: C) -> Mixture<C> {
+  claim result.mass(component).equals(Ratio { top: 1, bottom: 1 })
+  claim every other: C { other == component or result.mass(other).is_zero() }
+
+  var unit = Mixture<C>.new()
+  unit.grains.add(component, unit.scale)
+  unit
+}
+
 fn Mixture.dosing(
   self,
   component: C,

@@ -33,12 +33,18 @@ pub type Ratio = ratio.Ratio
 // An amount of material, which has a mass of each component. Two mixtures are `==` if those masses
 // are. A component that has no mass is the same as one that was never there.
 //
-// Masses are counted in grains, and `scale` is the number of grains in a unit of mass. It's always
-// the smallest that makes each count whole, which keeps the numbers short and lets `==` work.
+// Masses are counted in grains, and `scale` is the number of grains in a unit of mass. It needn't
+// be the smallest that makes each count whole, so equal mixtures may have different fields.
 pub type Mixture<C: Key + Copy + Owned> { grains: Tally<C>, scale: Nat }
   claim @scale.value() > 0
 
-Mixture is Equal
+Mixture<C> is Equal {
+  fn equals(self, other: Self) -> Bool {
+    @grains.counts.size == other.grains.counts.size and @grains.counts.all((component, count) => {
+      count.mul(other.scale) == other.grains.get(component).mul(@scale)
+    })
+  }
+}
 
 // A component's mass, for use in claims.
 pub spec fn Mixture.mass(self, component: C) -> Ratio {
@@ -120,7 +126,8 @@ pub Mixture<C: Shown> is Shown {
   }
 }
 
-// Changes to the smallest scale that keeps each count whole. Every change has to end with this.
+// Changes to the smallest scale that keeps each count whole. Whatever multiplies the scale ends
+// with this, or the numbers would grow with every call.
 fn Mixture.reduce(edit self) {
   claim @total_mass().equals((old self).total_mass())
   claim every component: C { @mass(component).equals((old self).mass(component)) }

@@ -180,3 +180,17 @@ test "the solvent's own share can be the target" {
   var soil = mix([(:salt, "9")])
   expect soil.dilute(:water, "25%", solvent: :water) == "3"
 }
+
+test "mixtures are equal when their masses are, however they were made" {
+  halves = Mixture.blend([mix([(:water, "0.5")]), mix([(:water, "0.5")])])
+  expect halves == mix([(:water, "1")])
+  other =
+    each(mix([]), mix([(:water, "2")]), mix([(:salt, "1")]), mix([(:water, "1"), (:salt, "1")]))
+  expect halves != other and other != halves
+}
+
+test "taking a portion and pouring it back doesn't make the numbers grow" {
+  var jug = mix([(:water, "9"), (:sugar, "1")])
+  for _ in 0..100 { jug.pour(jug.take_share("1/7")) }
+  expect jug == mix([(:water, "9"), (:sugar, "1")]) and jug.scale.to_u64() == 7
+}

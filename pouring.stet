@@ -19,12 +19,11 @@ pub spec fn Mixture.is_sum_of(self, a: Mixture<C>, b: Mixture<C>) -> Bool {
 pub fn Mixture.pour(edit self, other: Mixture<C>) {
   claim @is_sum_of(old self, other)
 
+  // This doesn't end with `reduce`, which may visit every component however little was poured.
   scale = common_multiple(@scale, other.scale)
   @grains.multiply(divide_exactly(scale, @scale))
   @grains.add_all(other.grains, divide_exactly(scale, other.scale))
   @scale = scale
-  prove @is_sum_of(old self, other)
-  @reduce()
 }
 
 // Returns what you get by pouring all of these together.

@@ -1,0 +1,75 @@
+// Runs each call on far more data than a recipe has, checks the answers and prints the times.
+
+import mixtures { Fraction, Mass, Mixture, Share }
+
+const component_count = 200_000
+
+fn main() {
+  many_components()
+  many_pours()
+  many_denominators()
+  long_chain()
+}
+
+fn many_components() {
+  masses: List<(Int, Mass)> = List.filled_by(component_count, i => (i, Fraction(i + 1, 1000)))
+  start = timed("of", () => Mixture.of(masses))
+  rates = Map.of(masses, ((i, _)) => (i, Share(i % 101, 100)))
+  hidden = List.filled_by(component_count / 2, i => 2 * i)
+  var tank = copy start
+  portion = timed("take_mass", () => tank.take_mass("1000/7"))
+  recovered = timed("separate", () => tank.separate(rates, others: "0%"))
+  confirm(timed("blend", () => Mixture.blend([portion, recovered, tank])) == start)
+  confirm(timed("shares", () => tank.shares(hidden)).size > 0)
+  addition = timed(
+    "addition_for",
+    () => tank.addition_for(1, "1/3", Mixture.of([(1, "2"), (3, "1")]), hidden),
+  )
+  timed("pour", () => tank.pour(addition))
+  confirm(tank.share_of(1, hidden) == "1/3")
+  _ = timed("dilute", () => tank.dilute(1, "0.001%", solvent: -1))
+  confirm(tank.share_of(1) == "0.001%")
+}
+
+// The only masses that aren't whole come last, so finding them takes the longest.
+fn many_pours() {
+  var tank = Mixture<Int>.new()
+  timed("a pour for each component", () => {
+    for i in 0..component_count { tank.pour(Mixture.of([(i, "1")])) }
+    tank.pour(Mixture.of([(-1, "0.5"), (-2, "0.5")]))
+    for i in 0..component_count { tank.pour(Mixture.of([(i, "1")])) }
+  })
+
+  confirm(tank.total() == Fraction(2 * component_count + 1))
+}
+
+fn many_denominators() {
+  masses: List<(Int, Mass)> = List.filled_by(3000, i => (i, Fraction(1, i + 1)))
+  confirm(timed("3,000 denominators", () => Mixture.of(masses).masses()) == masses)
+}
+
+// A tank is topped up and filtered, and the numbers get longer in every round.
+fn long_chain() {
+  feed = Mixture<Int>.of([(0, "9.7"), (1, "0.25"), (2, "0.05")])
+  rates = Map<Int, Share>.of_pairs([(0, "93%"), (1, "1/7")])
+  var tank = Mixture<Int>.new(), drain = Mixture<Int>.new()
+  timed("1,000 rounds of filtering", () => {
+    for _ in 0..1000 {
+      tank.pour(feed)
+      drain.pour(tank.separate(rates, others: "1.5%"))
+    }
+  })
+
+  confirm(Mixture.blend([tank, drain]) == feed.scaled("1000"))
+}
+
+fn timed<R: Owned, E>(name: Str, work: fn() -> R fails E) -> R fails E {
+  start = Clock.monotonic()
+  answer = work()
+  Console.print("{name}: {(Clock.monotonic() - start).ms()} ms")
+  answer
+}
+
+fn confirm(is_right: Bool) {
+  if not is_right { panic("wrong answer") }
+}

@@ -36,10 +36,17 @@ pub fn Reach.has(self, target: Share) -> Bool {
 // A reach prints as "from 5% up to 12%", or as "from 40% down to, but not including, 0%".
 pub Reach is Shown {
   fn text(self) -> Text {
-    if @current == @limit { return "only {@current}" }
+    if @current == @limit { return "only {readable(@current)}" }
     direction = if @current.compare(@limit) < 0 { "up" } else { "down" }
-    "from {@current} {direction} to{if @includes_limit { "" } else { ", but not including," }} {@limit}"
+    to = if @includes_limit { "to" } else { "to, but not including," }
+    "from {readable(@current)} {direction} {to} {readable(@limit)}"
   }
+}
+
+// A quotient such as 21/22534 is hard to picture, so it gets a percentage too.
+fn readable(bound: Share) -> Text {
+  exact = "{bound}"
+  if exact.ends_with("%") { exact } else { "{exact} (about {bound.to_percent(2)})" }
 }
 
 // The mass of one component, and the mass that it's a share of.

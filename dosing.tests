@@ -21,6 +21,6 @@ test "what's on hand reaches as far as all of it does" {
 
 test "an additive with the same share, or with no mass, changes nothing" {
   stuck = dosing((1, 3), each((2, 6), (0, 0)), each(Supply.all))
-  expect "{stuck.reach()}" == "only 1/3" and stuck.reach().includes_limit
+  expect "{stuck.reach()}" == "only 1/3 (about 33.33%)" and stuck.reach().includes_limit
   expect stuck.multiple_for("1/3") == "0" and stuck.multiple_for("34%") is none
 }

@@ -119,3 +119,11 @@ pub proof fn adding_zero_changes_nothing(sum: Ratio, a: Ratio, zero: Ratio) {
   about sum.equals(a.plus(zero))
   claim if sum.equals(a.plus(zero)) and zero.is_zero() { sum.equals(a) }
 }
+
+// `part` is counted in units that are `pieces` times smaller than those of `whole`.
+pub proof fn cutting_finer_keeps_the_share(whole: Ratio, share: Ratio, pieces: Int, part: Ratio) {
+  require part.bottom == whole.bottom * pieces
+  require part.top * share.bottom == whole.top * pieces * share.top
+
+  claim part.equals(whole.times(share))
+}

@@ -26,6 +26,14 @@ pub fn Mixture.separate(edit self, rates: Map<C, Share>, others: Share) -> Mixtu
   prove every component: C {
     rate = rates.get(component) else others
     recovered.mass(component).equals((old self).mass(component).times(rate.value()))
+  } by {
+    rate = rates.get(component) else others
+    ratio.cutting_finer_keeps_the_share(
+      (old self).mass(component),
+      rate.value(),
+      pieces.value(),
+      recovered.mass(component),
+    )
   }
 
   spec (first, second) = (recovered, self)

@@ -62,8 +62,15 @@ proof fn views_add_up<C: Key + Copy + Owned>(
     .equals(a.total_in_view(leaving_out).plus(b.total_in_view(leaving_out)))
 
   if leaving_out.last() is some(last) {
-    views_add_up(sum, a, b, leaving_out[..leaving_out.size - 1])
-    prove sum.mass(last).equals(a.mass(last).plus(b.mass(last)))
+    earlier = leaving_out[..leaving_out.size - 1]
+    views_add_up(sum, a, b, earlier)
+    if not earlier.has(last) {
+      prove sum.total_in_view(leaving_out).top
+        == sum.total_in_view(earlier).top - sum.mass(last).top
+      prove a.total_in_view(leaving_out).top == a.total_in_view(earlier).top - a.mass(last).top
+      prove b.total_in_view(leaving_out).top == b.total_in_view(earlier).top - b.mass(last).top
+      prove sum.mass(last).equals(a.mass(last).plus(b.mass(last)))
+    }
   }
 }
 

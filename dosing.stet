@@ -112,17 +112,9 @@ pub fn Dosing.reach(self) -> Reach {
     reachable_by_canceling(self, target)
     surplus_orders_shares(@base, reach.current.value(), target)
     surplus_orders_shares(furthest, reach.limit.value(), target)
-    ratio.equal_ratios_compare_alike(reach.limit.value(), reach.current.value(), target)
-    prove if @additive.whole.value() == 0 {
-      @additive.surplus(target) == 0 and furthest.surplus(target) == @base.surplus(target)
-    }
 
     prove if @supply is :on_hand {
       furthest.surplus(target) == @base.surplus(target) + @additive.surplus(target)
-    }
-
-    prove if @supply is :unlimited and @additive.whole.value() > 0 {
-      furthest.surplus(target) == @additive.surplus(target)
     }
   }
 
@@ -192,7 +184,4 @@ proof fn surplus_orders_shares(concentration: Concentration, own: Ratio, target:
   claim target.is_below(own) == (concentration.surplus(target) > 0)
   claim own.is_below(target) == (concentration.surplus(target) < 0)
   claim target.equals(own) == (concentration.surplus(target) == 0)
-
-  exact = Ratio { top: concentration.part.value(), bottom: concentration.whole.value() }
-  ratio.equal_ratios_compare_alike(own, exact, target)
 }

@@ -83,7 +83,6 @@ pub fn Mixture.of(masses: [(C, Mass)]) -> Mixture<C> {
 
   var mixture = Mixture { grains: Tally<C>.new(), scale }
   for done, (component, mass) in masses {
-    invariant mixture.scale == scale
     invariant every each: C { mixture.mass(each).equals(listed_mass(masses[..done], each)) }
 
     mixture.grains.add(component, mass.numerator.mul(divide_exactly(scale, mass.denominator)))

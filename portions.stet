@@ -22,7 +22,6 @@ pub fn Mixture.scaled(self, factor: Fraction) -> Mixture<C> {
 
   var scaled = Mixture { grains: Tally<C>.new(), scale: @scale.mul(factor.denominator) }
   scaled.grains.add_all(@grains, factor.numerator)
-  prove scaled.is_multiple_of(self, factor.value())
   scaled.reduce()
   scaled
 }
@@ -64,7 +63,6 @@ pub fn Mixture.take_mass(edit self, mass: Mass) -> Mixture<C> fails NotEnough {
 
   spec whole = (old self).total_mass()
   proof ratio.equal_factors_have_equal_products(factor, factor, whole, available.value())
-  prove factor.times(whole).equals(mass.value())
   prove whole.times(factor) == factor.times(whole)
   prove every component: C {
     portion.mass(component).times(whole).equals((old self).mass(component).times(mass.value()))

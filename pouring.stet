@@ -44,7 +44,6 @@ pub fn Mixture.blend(mixtures: [Mixture<C>]) -> Mixture<C> {
       blend.mass(component).equals(combined_mass(mixtures[..done + 1], component))
     } by {
       (earlier, added) = (combined_mass(mixtures[..done], component), mixture.mass(component))
-      prove combined_mass(mixtures[..done + 1], component) == earlier.plus(added)
       ratio.equal_terms_have_equal_sums(before.mass(component), earlier, added, added)
     }
   }

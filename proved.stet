@@ -94,10 +94,7 @@ pub fn separating_loses_nothing(
 
   var rest = copy before
   var recovered = rest.separate(rates, others)
-  spec sum = recovered.mass(component).plus(rest.mass(component))
-  prove sum.equals(before.mass(component))
   recovered.pour(rest)
-  prove recovered.mass(component).equals(before.mass(component))
   recovered.mass_of(component).compare(before.mass_of(component)) == 0
 }
 

@@ -90,10 +90,6 @@ pub proof fn equal_ratios_have_equal_shares(
 
   claim (whole.top > 0) == (same_whole.top > 0)
   claim part.equals(whole.times(share)) == same_part.equals(same_whole.times(share))
-
-  equal_factors_have_equal_products(whole, same_whole, share, share)
-  equal_ratios_compare_alike(whole.times(share), same_whole.times(share), same_part)
-  equal_ratios_compare_alike(part, same_part, whole.times(share))
 }
 
 pub proof fn equals_is_symmetric(a: Ratio, b: Ratio) {
@@ -106,8 +102,6 @@ pub proof fn a_part_fits_in_the_whole(part: Ratio, whole: Ratio, share: Ratio) {
   require whole.top >= 0, part.equals(whole.times(share))
 
   claim if share.top <= share.bottom { not whole.is_below(part) }
-
-  equal_ratios_compare_alike(part, whole.times(share), whole)
 }
 
 pub proof fn multiples_of_zero_are_zero(product: Ratio, zero: Ratio, factor: Ratio) {

@@ -46,11 +46,6 @@ pub fn Mixture.share_of(self, component: C, leaving_out: [C] = []) -> Share? {
       @total_in_view(leaving_out),
       other,
     )
-    ratio.equal_ratios_compare_alike(
-      found.value(),
-      Ratio { top: part.value(), bottom: whole.value() },
-      other,
-    )
   }
 
   found

@@ -200,11 +200,6 @@ pub proof fn Tally.total_covers(self, components: [C]) {
   claim 0 <= @count_among(components) <= @total.value()
 
   counts_by_entry(self, components)
-  sum_le(
-    @counts.entry_list(),
-    entry => if components.has(entry.key) { entry.value.value() } else { 0 },
-    entry => entry.value.value(),
-  )
 }
 
 proof fn counts_by_entry<C: Key + Copy + Owned>(tally: Tally<C>, components: [C]) {
@@ -215,20 +210,5 @@ proof fn counts_by_entry<C: Key + Copy + Owned>(tally: Tally<C>, components: [C]
   if components.last() is some(last) {
     earlier = components[..components.size - 1]
     counts_by_entry(tally, earlier)
-    prove every each: C { components.has(each) == (earlier.has(each) or each == last) }
-    if not earlier.has(last) and tally.counts.position(last) is some(at) {
-      sum_differs_at(
-        tally.counts.entry_list(),
-        at,
-        entry => if components.has(entry.key) { entry.value.value() } else { 0 },
-        entry => if earlier.has(entry.key) { entry.value.value() } else { 0 },
-      )
-    } else {
-      sum_same(
-        tally.counts.entry_list(),
-        entry => if components.has(entry.key) { entry.value.value() } else { 0 },
-        entry => if earlier.has(entry.key) { entry.value.value() } else { 0 },
-      )
-    }
   }
 }

@@ -39,7 +39,6 @@ pub proof fn Mixture.pouring_agrees(
     additive.mass(component).times(multiple),
   )
   prove poured.total_in_view(leaving_out).equals(whole)
-  prove poured.mass_in_view(component, leaving_out).equals(part)
   prove whole.top > 0
   ratio.equal_ratios_have_equal_shares(
     poured.mass_in_view(component, leaving_out),

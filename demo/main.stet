@@ -35,4 +35,8 @@ fn main() {
   describe("A bottle", bottle)
 
   Console.print("Nothing was lost: {Mixture.blend([vat, cream, bottle]) == delivered}")
+
+  var sample = vat.take_mass("0.1")
+  water = sample.dilute(:fat, "0.5%", solvent: :water)
+  describe("A lab sample, with {water} kg of water", sample)
 }

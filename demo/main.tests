@@ -13,6 +13,7 @@ test "the dairy's morning" {
     For 3.5% fat, add 9014874/112225 kg of cream, which is about 80.329
     A bottle: 1.030 kg, 87.45% water, 3.50% fat, 9.05% solids
     Nothing was lost: true
+    A lab sample, with 0.6 kg of water: 0.700 kg, 98.21% water, 0.50% fat, 1.29% solids
 
     """
 }

@@ -114,7 +114,13 @@ pub fn Mixture.is_empty(self) -> Bool {
 
 // Returns each component that's present with its mass, in the order that they were added.
 pub fn Mixture.masses(self) -> List<(C, Mass)> {
-  @grains.counts.map((component, count) => (component, in_lowest_terms(count, @scale)))
+  // With `map` and a closure here, the proofs of a program that imports this package didn't pass.
+  var masses = List<(C, Mass)>()
+  for component, count in @grains.counts {
+    masses.push((component, in_lowest_terms(count, @scale)))
+  }
+
+  masses
 }
 
 // A mixture prints as "water: 85, sugar: 12.5".

@@ -1,9 +1,24 @@
 # Notes
 
+## Open questions
+- Does an addition have to come out of the additive that's passed in? SPEC.md doesn't say. By default it needn't, so the range stops just short of the additive's own share. `supply: :on_hand` gives the other reading.
+- What should a target do for a mixture that's empty, or all left out? Every amount of the additive gives the same share, so there's no amount to suggest. It fails with `NoShare`, which has no range, even if the target is the additive's own share.
+
 ## Rules that must always hold
 1. Nothing is gained or lost. However I pour, portion or separate, each component's masses add up to exactly what they did before.
 2. No mass is ever negative, and I can't take more than there is.
 3. A portion has the same shares as the mixture that it came from, and a separation recovers each component at exactly its rate.
 4. If I pour in the suggested addition, I get exactly the share that I asked for.
-5. A target is refused only if no addition reaches it, and the range that I'm told is exactly what can be reached.
+5. If my mixture has a share to adjust, a target is refused only if no addition reaches it, and the range that I'm told is exactly what can be reached.
 6. A call that's refused changes nothing.
+
+## Other rules
+- A component that's listed twice in `Mixture.of` has its masses added up.
+- A component with no mass is the same as one that was never there, and isn't listed.
+- Components are listed in the order that they were added. `==` ignores that order.
+- A component that's left out has a share of 0%. If everything is left out, `share_of` is none and `shares` is empty.
+- A target that's met already gets an empty addition.
+- The addition for a target with components left out still contains those components, in the additive's proportions.
+- `dilute` raises the share if the solvent is the component itself.
+- A number's text has no sign, spaces, exponent or separators, and a digit on each side of its point. Each run of digits can have up to 5,000, which is the standard limit for text from outside, so a longer number prints but doesn't read back. Saving as bytes has no such limit.
+- Rounding for display takes a half upward, unless the caller chooses another mode.

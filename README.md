@@ -1,3 +1,76 @@
 # mixtures
+A Stet package for amounts of mixed material, such as paint, feed, soil or drinks. It pours, portions, separates and dilutes them, and works out how much of one mixture brings another to a target share. Masses are exact fractions of any size, so nothing is rounded until you ask to show it.
 
-Amounts of mixed material over any component type, with exact pouring, portioning, separating and diluting.
+Add it to your project with `stet add PATH_TO_THIS_FOLDER local/mixtures`.
+
+```stet
+import local/mixtures { Mixture, Unreachable }
+
+type Part = water | fat | solids  // Anything that can be a Map's key will do, such as Text.
+
+fn main() {
+  var milk = Mixture<Part>.of([(:water, "88"), (:fat, "3"), (:solids, "9")])
+  var cream = Mixture<Part>.of([(:water, "12"), (:fat, "7"), (:solids, "1")])
+
+  needed = milk.addition_for(:fat, "5%", cream).total()
+  milk.pour(cream.take_mass(needed))
+  Console.print("add {needed}, or about {needed.to_fixed(2)}")  // add 20/3, or about 6.67
+  Console.print("{milk}")  // water: 92, fat: 16/3, solids: 28/3
+
+  if milk.share_of(:fat, leaving_out: [:water]) is some(share) {
+    Console.print("{share.to_percent(1)} of the dry mass")  // 36.4% of the dry mass
+  }
+
+  _ = milk.addition_for(:fat, "40%", cream) catch Unreachable(refusal) {
+    Console.print("{refusal.reach}")  // from 5% up to, but not including, 35%
+  }
+}
+```
+
+demo/main.stet is a longer example, which `stet run demo/main.stet` builds and runs.
+
+## Calls
+| Call | What it does |
+|-|-|
+| `Mixture.of(masses)`, `Mixture.new()` | Makes a mixture from `(component, mass)` pairs, or an empty one. |
+| `mass_of(component)`, `masses()`, `total()`, `is_empty()` | Reads the masses. To save a mixture, save its `masses()`. |
+| `share_of(component, leaving_out)`, `shares(leaving_out)` | Reads the shares, as if the components in `leaving_out` weren't there. |
+| `pour(other)`, `Mixture.blend(mixtures)` | Adds one mixture to this one, or combines several into a new one. |
+| `take_share(share)`, `take_mass(mass)` | Removes a portion and returns it. `take_mass` fails with `NotEnough`. |
+| `scaled(factor)` | Returns the same recipe in another amount. |
+| `separate(rates, others)` | Removes each component at its rate in a Map, or else at `others`, and returns what was recovered. |
+| `addition_for(component, target, additive, leaving_out, supply)` | Returns the amount of `additive` that gives the target share, as a mixture to pour in. |
+| `reach(component, additive, leaving_out, supply)` | Returns the range of targets that `addition_for` accepts. |
+| `dilute(component, target, solvent)` | Adds a pure solvent until the component has the target share, and returns the mass added. |
+
+`leaving_out` and `supply` are optional. An additive counts as a recipe that you can have any amount of, unless you pass `supply: :on_hand`.
+
+A target that can't be reached fails with `Unreachable`. Its `reach` runs from the `current` share to a `limit`, which may be higher or lower, and `includes_limit` says whether the limit itself can be reached. A mixture that's empty, or all left out, has no share to adjust, and fails with `NoShare`.
+
+Mixtures are values, so `pour` doesn't empty its argument. To move material, pour in what you take, as the example does.
+
+## Numbers
+A `Mass` is a `Fraction`, which is 0 or more, in any unit that you keep to. A `Share` runs from 0 to 1.
+
+| | Mass | Share |
+|-|-|-|
+| A literal, which is checked when you build | `"12.5"`, `"1/3"` | `"12.5%"`, `"0.125"`, `"1/8"` |
+| From input, or none if it isn't one | `Fraction.read(text)` | `Share.read(text)` |
+| From Ints, with a panic if they're out of range | `Fraction(5)`, `Fraction(1, 3)` | `Share(1, 8)` |
+| Rounded, for showing | `to_fixed(places)`, `to_float()` | `to_percent(places)` |
+
+Both print exactly, and have `==` and `compare`. A Fraction has `add`, `checked_sub`, `mul` and `checked_div`, and a share's `fraction` is one.
+
+Exact numbers get longer as calls build on each other. Each call on a mixture of 200,000 components takes about a tenth of a second at most, and so do 1,000 rounds of pouring and separating (test/large.stet). But `take_mass` and targets divide by a mixture's own masses, which can double the numbers' length each time. A loop that fed, separated and then weighed from one tank took 5 ms for its 10th round, and 10 s for its 16th. For a long simulation, use `take_share`, or start again from rounded masses now and then.
+
+## What's proved
+- Pouring and blending add each component's mass exactly. A portion or a separation, and what it leaves, add up to what was there. A mixture's total is the sum of its components, and no mass is negative.
+- A portion has the share or the mass that was asked for, and the proportions of its mixture. A separation recovers each component at its rate.
+- `take_mass` fails exactly when there's too little, and a failed `take_mass` or `dilute` changes nothing.
+- Pouring in a suggested addition, or diluting, gives exactly the target. An addition is a multiple of the additive, and with `:on_hand` is no more than there is. Diluting adds only the solvent, in the mass that it returns.
+- If a mixture has a share to adjust, a target is refused exactly when no amount of the additive gives it. The range from `reach`, or in a refusal from `addition_for`, has exactly the shares that some amount gives.
+- `Mixture.of`, `mass_of`, `total`, `share_of` and the arithmetic on fractions are exact.
+
+Each call is proved for the component types that this folder uses it with, which are Int, Text or a variant. The proofs cover calls that return, and don't show that a call never panics. The standard greatest common divisor isn't proved, so each division by one is checked at run time to leave no remainder.
+
+`masses`, `shares`, `==`, and reading, printing and rounding numbers are only tested. tests/model.tests compares the package with a plain model, on generated steps and on every small pair of mixtures.

@@ -95,6 +95,7 @@ pub spec fn Dosing.can_reach(self, target: Ratio) -> Bool {
 }
 
 pub fn Dosing.reach(self) -> Reach {
+  claim @gives(Ratio { top: 0, bottom: 1 }, result.current.value())
   claim every target: Ratio { result.contains(target) == @can_reach(target) }
 
   furthest = if @supply is :unlimited and not @additive.whole.is_zero() {

@@ -74,6 +74,13 @@ test "a portion can be weighed out, but not overdrawn" {
   expect jug.total() == "7.5"
 }
 
+test "an overdraft is refused with what was wanted and what there is" {
+  available: Mass = each("0", "1/3", "7.5")
+  var jug = mix([(:water, available)])
+  expect jug.take_mass("8") fails NotEnough(refusal)
+    and refusal == NotEnough { wanted: "8", available }
+}
+
 test "a recipe can be scaled up" {
   expect mix([(:water, "2/3"), (:salt, "0.5")]).scaled("6") == mix([(:water, "4"), (:salt, "3")])
 }
@@ -172,8 +179,27 @@ test "diluting adds just the solvent, and says how much" {
 
 test "diluting can't strengthen a mixture, or remove every trace" {
   var brine = mix([(:water, "8"), (:salt, "2")])
-  expect brine.dilute(:salt, each("21%", "100%", "0%"), solvent: :water) fails Unreachable { .. }
+  target: Share = each("21%", "100%", "0%")
+  reach = Reach { current: "20%", limit: "0%", includes_limit: false }
+  expect brine.dilute(:salt, target, solvent: :water) fails Unreachable(refusal)
+    and refusal == Unreachable { target, reach }
   expect brine == mix([(:water, "8"), (:salt, "2")])
+}
+
+test "adding the component itself can't weaken a mixture, or make it pure" {
+  var brine = mix([(:water, "8"), (:salt, "2")])
+  target: Share = each("19%", "100%")
+  reach = Reach { current: "20%", limit: "100%", includes_limit: false }
+  expect brine.dilute(:salt, target, solvent: :salt) fails Unreachable(refusal)
+    and refusal == Unreachable { target, reach }
+}
+
+test "diluting can't bring in a component that's absent, or start from nothing" {
+  var water = mix([(:water, "8")]), nothing = mix([])
+  reach = Reach { current: "0%", limit: "0%", includes_limit: true }
+  expect water.dilute(:salt, "1%", solvent: :water) fails Unreachable(refusal)
+    and refusal == Unreachable { target: "1%", reach }
+  expect nothing.dilute(:salt, "0%", solvent: :water) fails NoShare {}
 }
 
 test "the solvent's own share can be the target" {

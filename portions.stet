@@ -40,6 +40,10 @@ pub fn Mixture.take_share(edit self, share: Share) -> Mixture<C> {
 pub fn Mixture.take_mass(edit self, mass: Mass) -> Mixture<C> fails NotEnough {
   claim fails == (old self).total_mass().is_below(mass.value())
   claim if fails { identical(self, old self) }
+  claim if fails NotEnough(refusal) {
+    refusal.wanted == mass and refusal.available.value().equals(@total_mass())
+  }
+
   claim if succeeds {
     result.total_mass().equals(mass.value()) and (old self).is_sum_of(result, self)
   }

@@ -46,6 +46,21 @@ pub spec fn Mixture.can_reach(
   }
 }
 
+// Whether `reach` starts at this mixture's own share, and has exactly the shares that some amount
+// of the additive gives.
+pub spec fn Mixture.has_reach(
+  self,
+  reach: Reach,
+  component: C,
+  additive: Mixture<C>,
+  leaving_out: [C],
+  supply: Supply,
+) -> Bool {
+  @has_share(component, reach.current.value(), leaving_out) and every target: Ratio {
+    reach.contains(target) == @can_reach(component, target, additive, leaving_out, supply)
+  }
+}
+
 // Returns the amount of `additive` that brings `component` to the share `target`, ready to be
 // poured in. Its `total()` is the mass to weigh out. It's empty if the share is right already.
 //
@@ -82,10 +97,8 @@ pub fn Mixture.addition_for(
     not additive.total_mass().is_below(result.total_mass())
   }
 
-  claim if fails Unreachable { reach, .. } {
-    every other: Ratio {
-      reach.contains(other) == @can_reach(component, other, additive, leaving_out, supply)
-    }
+  claim if fails Unreachable(refusal) {
+    refusal.target == target and @has_reach(refusal.reach, component, additive, leaving_out, supply)
   }
 
   problem = @dosing(component, additive, leaving_out, supply) else fail NoShare {}
@@ -125,11 +138,7 @@ pub fn Mixture.reach(
   supply: Supply = :unlimited,
 ) -> Reach? {
   claim (result is not none) == (@total_in_view(leaving_out).top > 0)
-  claim if result is some(reach) {
-    every target: Ratio {
-      reach.contains(target) == @can_reach(component, target, additive, leaving_out, supply)
-    }
-  }
+  claim if result is some(reach) { @has_reach(reach, component, additive, leaving_out, supply) }
 
   (try @dosing(component, additive, leaving_out, supply)).reach()
 }
@@ -141,6 +150,12 @@ pub fn Mixture.dilute(edit self, component: C, target: Share, solvent: C) -> Mas
   claim succeeds
     == (not (old self).total_mass().is_zero()
       and (old self).can_reach(component, target.value(), one_unit_of(solvent), [], :unlimited))
+  claim (fails NoShare) == (old self).total_mass().is_zero()
+  claim if fails Unreachable(refusal) {
+    refusal.target == target
+      and @has_reach(refusal.reach, component, one_unit_of(solvent), [], :unlimited)
+  }
+
   claim if fails { identical(self, old self) }
   claim if succeeds { @has_share(component, target.value(), []) }
   claim if succeeds {
@@ -166,6 +181,7 @@ pub fn Mixture.dilute(edit self, component: C, target: Share, solvent: C) -> Mas
 
 fn one_unit_of<C: Key + Copy + Owned>(component: C) -> Mixture<C> {
   claim result.mass(component).equals(Ratio { top: 1, bottom: 1 })
+  claim result.total_mass().equals(Ratio { top: 1, bottom: 1 })
   claim every other: C { other == component or result.mass(other).is_zero() }
 
   var unit = Mixture<C>.new()
@@ -193,6 +209,12 @@ fn Mixture.dosing(
   claim if result is some(problem) {
     every target: Ratio {
       problem.can_reach(target) == @can_reach(component, target, additive, leaving_out, supply)
+    }
+  }
+
+  claim if result is some(problem) {
+    every own: Ratio {
+      problem.gives(Ratio { top: 0, bottom: 1 }, own) == @has_share(component, own, leaving_out)
     }
   }
 

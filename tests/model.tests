@@ -2,7 +2,7 @@
 // shares no code with the package.
 
 import big { Integer }
-import mixtures { Fraction, Mixture, NoShare, NotEnough, Share, Supply, Unreachable }
+import mixtures { Fraction, Mixture, NoShare, NotEnough, Reach, Share, Supply, Unreachable }
 
 type Part = water | sugar | salt
 
@@ -81,6 +81,25 @@ fn Model.multiple_for(
   if k.sign() < 0 or (supply is :on_hand and k.minus(number(1)).sign() > 0) { none } else { k }
 }
 
+// Checks a range's two ends, and that it has its limit just if some amount gives that.
+fn Model.check_reach(
+  self,
+  reach: Reach,
+  part: Part,
+  additive: Model,
+  leaving_out: [Part],
+  supply: Supply,
+) {
+  var with_all = copy self
+  with_all.add(additive, number(1))
+  approached = if supply is :unlimited { additive.share(part, leaving_out) } else { none }
+  limit = exact(reach.limit.fraction)
+  expect exact(reach.current.fraction) == @share(part, leaving_out)
+  expect limit == (approached else with_all.share(part, leaving_out))
+  expect reach.includes_limit
+    == (@multiple_for(part, limit, additive, leaving_out, supply) is not none)
+}
+
 // A mixture beside its model.
 data Vessel { real: Mixture<Part> = Mixture.new(), model: Model = Model {} }
 
@@ -132,6 +151,9 @@ fn Vessel.adjust(
   reach = @real.reach(part, additive.real, leaving_out, supply)
   expect reach.map(range => exact(range.current.fraction)) == @model.share(part, leaving_out)
   expect (reach is some(range) and range.has(target)) == (expected is not none)
+  if reach is some(range) {
+    @model.check_reach(range, part, additive.model, leaving_out, supply)
+  }
 
   addition = @real.addition_for(part, target, additive.real, leaving_out, supply) catch problem {
     expect expected is none
@@ -146,6 +168,28 @@ fn Vessel.adjust(
   @real.pour(addition)
   @model.add(additive.model, expected else panic("the model can't reach that"))
   expect @real.share_of(part, leaving_out) == target
+}
+
+fn Vessel.dilute(edit self, part: Part, twelfths: Int, solvent: Part) {
+  var pure = Model {}
+  pure.masses[Int(solvent)] = number(1)
+  target = Share(twelfths, 12)
+  expected = @model.multiple_for(part, number(twelfths, 12), pure, [], :unlimited)
+  added = @real.dilute(part, target, solvent) catch problem {
+    expect expected is none
+    match problem {
+      Unreachable(refusal) => {
+        expect refusal.target == target
+        @model.check_reach(refusal.reach, part, pure, [], :unlimited)
+      }
+      NoShare(_) => expect @model.total().sign() == 0
+    }
+
+    return
+  }
+
+  expect exact(added) == expected
+  @model.add(pure, exact(added))
 }
 
 // With few values, steps often meet at the edges, such as a target that equals a share.
@@ -192,7 +236,8 @@ fn run(step: Step, edit jug: Vessel, edit cup: Vessel) {
     :move_mass(thirds) => {
       (wanted, total) = (number(thirds, 3), jug.model.total())
       if total.minus(wanted).sign() < 0 {
-        expect jug.real.take_mass(Fraction(thirds, 3)) fails NotEnough { .. }
+        expect jug.real.take_mass(Fraction(thirds, 3)) fails NotEnough(refusal)
+          and (exact(refusal.wanted), exact(refusal.available)) == (wanted, total)
         return
       }
 
@@ -216,14 +261,7 @@ fn run(step: Step, edit jug: Vessel, edit cup: Vessel) {
     }
     :adjust(part, twelfths, leaving_out, supply) =>
       jug.adjust(part, twelfths, cup, leaving_out, supply)
-    :dilute(part, twelfths, solvent) => {
-      var pure = Model {}
-      pure.masses[Int(solvent)] = number(1)
-      expected = jug.model.multiple_for(part, number(twelfths, 12), pure, [], :unlimited)
-      added = some(exact(jug.real.dilute(part, Share(twelfths, 12), solvent))) catch _ { none }
-      expect added == expected
-      if expected is some(mass) { jug.model.add(pure, mass) }
-    }
+    :dilute(part, twelfths, solvent) => jug.dilute(part, twelfths, solvent)
   }
 }
 
@@ -239,6 +277,17 @@ test "every small pair of mixtures, and every target" {
           part => exact(adjusted.real.mass_of(part)) == adjusted.model.masses[Int(part)]
         )
       }
+    }
+  }
+}
+
+test "every small mixture, diluted to every target" {
+  solvent = each(Part.all)
+  for code in 0..27 {
+    for twelfths in 0..=12 {
+      var diluted = small_vessel(code)
+      diluted.dilute(:sugar, twelfths, solvent)
+      diluted.check([])
     }
   }
 }

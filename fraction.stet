@@ -5,6 +5,7 @@ part fraction_text
 import big { Nat }
 import system
 import type_parts { Nothing }
+import ./divisors { gcd }
 import ./ratio { Ratio }
 
 // A rational number that's 0 or more. It's kept in lowest terms, so `==` compares values.
@@ -87,14 +88,14 @@ pub fn in_lowest_terms(numerator: Nat, denominator: Nat) -> Fraction {
 
   claim result.value().equals(Ratio { top: numerator.value(), bottom: denominator.value() })
 
-  common = numerator.gcd(denominator)
+  common = gcd(numerator, denominator)
   Fraction {
     numerator: divide_exactly(numerator, common),
     denominator: divide_exactly(denominator, common),
   }
 }
 
-// Divides by a factor that came from `gcd`. That function isn't proved, so the remainder is tested.
+// Divides by a factor that came from `gcd`, and tests that there is no remainder.
 pub fn divide_exactly(number: Nat, factor: Nat) -> Nat {
   claim factor.value() > 0 and result.value() * factor.value() == number.value()
 

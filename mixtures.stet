@@ -6,6 +6,7 @@ part pouring, portions, separating, shares, targets
 part proofs/pouring_in
 
 import big { Nat }
+import ./divisors { gcd }
 import ./dosing { Concentration, Dosing }
 import ./fraction { divide_exactly, in_lowest_terms }
 import ./ratio
@@ -146,5 +147,5 @@ fn Mixture.reduce(edit self) {
 fn common_multiple(a: Nat, b: Nat) -> Nat {
   claim if a.value() > 0 and b.value() > 0 { result.value() > 0 }
 
-  a.mul(divide_exactly(b, a.gcd(b)))
+  a.mul(divide_exactly(b, gcd(a, b)))
 }

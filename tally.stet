@@ -2,6 +2,7 @@
 // here need no fractions, and no greatest common divisor for each component.
 
 import big { Nat }
+import ./divisors { gcd }
 import ./fraction { divide_exactly }
 import ./share { Share }
 
@@ -153,10 +154,10 @@ pub spec fn is_split(whole: Int, rate: Share, taken: Int, left: Int) -> Bool {
 // Returns the greatest number that divides `number` and every count.
 pub fn Tally.common_factor(self, number: Nat) -> Nat {
   // The total often settles it, which saves looking at the counts.
-  var common = number.gcd(@total)
+  var common = gcd(number, @total)
   for _, count in @counts {
     if common.to_u64() == 1 { break }
-    common = common.gcd(count)
+    common = gcd(common, count)
   }
 
   common

@@ -1,0 +1,87 @@
+// Lemmas about divisors.
+
+part of divisors
+
+pub proof fn multiples_are_divisible(factor: Int, times: Int, number: Int) {
+  require factor > 0, number == times * factor
+
+  claim divides(factor, number)
+}
+
+pub proof fn divisible_is_a_multiple(factor: Int, number: Int) {
+  require divides(factor, number)
+
+  claim factor > 0 and number == number / factor * factor and number % factor == 0
+}
+
+// What divides x and y also divides `number`, which is `a * x + b * y`.
+pub proof fn combinations_are_divisible(factor: Int, number: Int, a: Int, x: Int, b: Int, y: Int) {
+  require number == a * x + b * y
+
+  claim if divides(factor, x) and divides(factor, y) { divides(factor, number) } by {
+    divisible_is_a_multiple(factor, x)
+    divisible_is_a_multiple(factor, y)
+    multiples_are_divisible(factor, a * (x / factor) + b * (y / factor), number)
+  }
+}
+
+// `euclid` really is the greatest common divisor: its divisors are just those that a and b share.
+pub proof fn euclid_has_the_common_divisors(factor: Int, a: Int, b: Int) {
+  require a >= 0, b >= 0
+  decreases b
+
+  claim divides(factor, euclid(a, b)) == (divides(factor, a) and divides(factor, b))
+
+  if b > 0 {
+    euclid_has_the_common_divisors(factor, b, a % b)
+    combinations_are_divisible(factor, a % b, 1, a, -(a / b), b)
+    combinations_are_divisible(factor, a, a / b, b, 1, a % b)
+  } else {
+    combinations_are_divisible(factor, 0, 0, a, 0, a)
+  }
+}
+
+pub proof fn euclid_divides_both(a: Int, b: Int) {
+  require a >= 0, b >= 0, a > 0 or b > 0
+
+  claim divides(euclid(a, b), a) and divides(euclid(a, b), b)
+
+  multiples_are_divisible(euclid(a, b), 1, euclid(a, b))
+  euclid_has_the_common_divisors(euclid(a, b), a, b)
+}
+
+// If two numbers are combinations of two others, the others' greatest divisor is at most theirs.
+proof fn combining_keeps_divisors(x: Int, y: Int, u: Int, v: Int, a: Int, b: Int, c: Int, d: Int) {
+  require x >= 0, y >= 0, u >= 0, v >= 0, u == a * x + b * y, v == c * x + d * y
+
+  claim euclid(u, v) == 0 or 0 < euclid(x, y) <= euclid(u, v)
+
+  if euclid(u, v) > 0 {
+    common = euclid(x, y)
+    euclid_divides_both(x, y)
+    combinations_are_divisible(common, u, a, x, b, y)
+    combinations_are_divisible(common, v, c, x, d, y)
+    euclid_has_the_common_divisors(common, u, v)
+    divisible_is_a_multiple(common, euclid(u, v))
+  }
+}
+
+// Each pair is made of combinations of the other, so they have the same divisors.
+proof fn steps_keep_the_divisor(steps: Steps, x: Int, y: Int, u: Int, v: Int) {
+  require steps.can_be_undone(), x >= 0, y >= 0
+  require u == max(steps.a * x - steps.b * y, steps.b * y - steps.a * x)
+  require v == max(steps.c * x - steps.d * y, steps.d * y - steps.c * x)
+
+  claim euclid(u, v) == euclid(x, y)
+
+  (a, b) = if u == steps.a * x - steps.b * y { (steps.a, -steps.b) } else { (-steps.a, steps.b) }
+  (c, d) = if v == steps.c * x - steps.d * y { (steps.c, -steps.d) } else { (-steps.c, steps.d) }
+  combining_keeps_divisors(x, y, u, v, a, b, c, d)
+  prove d * u - b * v == (a * d - b * c) * x and a * v - c * u == (a * d - b * c) * y
+  if a * d - b * c == 1 {
+    combining_keeps_divisors(u, v, x, y, d, -b, -c, a)
+  } else {
+    prove a * d - b * c == -1
+    combining_keeps_divisors(u, v, x, y, -d, b, c, -a)
+  }
+}

@@ -5,18 +5,29 @@ part fraction_text
 import big { Nat }
 import system
 import type_parts { Nothing }
-import ./divisors { gcd }
+import ./divisors { euclid, gcd }
 import ./ratio { Ratio }
 
 // A rational number that's 0 or more. It's kept in lowest terms, so `==` compares values.
 pub type Fraction { pub readonly numerator: Nat, pub readonly denominator: Nat }
   claim @denominator.value() > 0
+  claim euclid(@numerator.value(), @denominator.value()) == 1
 
 Fraction is Equal
 
 // The number's value, for use in claims.
 pub spec fn Fraction.value(self) -> Ratio {
   Ratio { top: @numerator.value(), bottom: @denominator.value() }
+}
+
+// Two fractions are `==` exactly when their values are equal.
+pub proof fn Fraction.equals_by_value(self, other: Fraction) {
+  claim (self == other) == @value().equals(other.value())
+
+  (a, b) = (@value(), other.value())
+  divisors.lowest_terms_are_unique(a.top, a.bottom, b.top, b.bottom)
+  @numerator.equals_by_value(other.numerator)
+  @denominator.equals_by_value(other.denominator)
 }
 
 // Returns a whole number, as in `Fraction(5)`, or a quotient, as in `Fraction(1, 3)`.
@@ -89,10 +100,14 @@ pub fn in_lowest_terms(numerator: Nat, denominator: Nat) -> Fraction {
   claim result.value().equals(Ratio { top: numerator.value(), bottom: denominator.value() })
 
   common = gcd(numerator, denominator)
-  Fraction {
-    numerator: divide_exactly(numerator, common),
-    denominator: divide_exactly(denominator, common),
-  }
+  (top, bottom) = (divide_exactly(numerator, common), divide_exactly(denominator, common))
+  proof divisors.canceling_leaves_no_divisor(
+    numerator.value(),
+    denominator.value(),
+    top.value(),
+    bottom.value(),
+  )
+  Fraction { numerator: top, denominator: bottom }
 }
 
 // Divides by a factor that came from `gcd`, and tests that there is no remainder.

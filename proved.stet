@@ -20,7 +20,9 @@ pub fn hits_the_target(
   }
 
   base.pour(addition)
-  base.share_of(component, leaving_out) is some(reached) and reached.compare(target) == 0
+  reached = base.share_of(component, leaving_out) else return false
+  proof reached.equals_by_value(target)
+  reached == target
 }
 
 // Whatever share some amount of the additive gives is in the reach, and isn't refused as a target.
@@ -108,5 +110,7 @@ pub fn dilutes_to_the_target(
   claim result
 
   _ = base.dilute(component, target, solvent) catch _ { return true }
-  base.share_of(component) is some(reached) and reached.compare(target) == 0
+  reached = base.share_of(component) else return false
+  proof reached.equals_by_value(target)
+  reached == target
 }

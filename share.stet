@@ -15,6 +15,13 @@ Share is Equal
 // The share's value, for use in claims.
 pub spec fn Share.value(self) -> Ratio { @fraction.value() }
 
+// Two shares are `==` exactly when their values are equal.
+pub proof fn Share.equals_by_value(self, other: Share) {
+  claim (self == other) == @value().equals(other.value())
+
+  @fraction.equals_by_value(other.fraction)
+}
+
 // Returns `part` out of `whole`, as in `Share(1, 3)`.
 pub fn Share.new(part: Int, whole: Int) -> Share {
   require 0 <= part <= whole, whole > 0

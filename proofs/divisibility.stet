@@ -85,3 +85,36 @@ proof fn steps_keep_the_divisor(steps: Steps, x: Int, y: Int, u: Int, v: Int) {
     combining_keeps_divisors(u, v, x, y, -d, b, c, -a)
   }
 }
+
+proof fn euclid_scales(a: Int, b: Int, factor: Int) {
+  require a >= 0, b >= 0, factor > 0
+  decreases b
+
+  claim euclid(a * factor, b * factor) == euclid(a, b) * factor
+
+  if b > 0 {
+    euclid_scales(b, a % b, factor)
+    division_is_unique(a * factor, b * factor, a / b, a % b * factor)
+  }
+}
+
+// Dividing two numbers by their greatest common divisor leaves them with none but 1.
+pub proof fn canceling_leaves_no_divisor(a: Int, b: Int, rest_of_a: Int, rest_of_b: Int) {
+  require a >= 0, b > 0, rest_of_a >= 0, rest_of_b >= 0
+  require rest_of_a * euclid(a, b) == a, rest_of_b * euclid(a, b) == b
+
+  claim euclid(rest_of_a, rest_of_b) == 1
+
+  euclid_scales(rest_of_a, rest_of_b, euclid(a, b))
+}
+
+// If a/b and c/d are the same number, and both are in lowest terms, they're written the same.
+pub proof fn lowest_terms_are_unique(a: Int, b: Int, c: Int, d: Int) {
+  require a >= 0, b > 0, c >= 0, d > 0, euclid(a, b) == 1, euclid(c, d) == 1
+
+  claim if a * d == c * b { a == c and b == d } by {
+    euclid_scales(a, b, d)
+    euclid_scales(c, d, b)
+    prove b == d
+  }
+}

@@ -41,9 +41,28 @@ pub type Mixture<C: Key + Copy + Owned> { grains: Tally<C>, scale: Nat }
 
 Mixture<C> is Equal {
   fn equals(self, other: Self) -> Bool {
-    @grains.counts.size == other.grains.counts.size and @grains.counts.all((component, count) => {
-      count.mul(other.scale) == other.grains.get(component).mul(@scale)
-    })
+    claim result == every component: C { @mass(component).equals(other.mass(component)) }
+
+    proof @grains.size_settles_it(other.grains)
+    prove if every component: C { @mass(component).equals(other.mass(component)) } {
+      @grains.is_within(other.grains) and other.grains.is_within(@grains)
+    }
+
+    if @grains.counts.size != other.grains.counts.size { return false }
+    for component, count in @grains.counts {
+      invariant every each: C {
+        if @grains.count(each) > 0 and not _rest.has(each) {
+          other.grains.count(each) > 0 and @mass(each).equals(other.mass(each))
+        }
+      }
+
+      is_same = count.mul(other.scale).compare(other.grains.get(component).mul(@scale)) == 0
+      prove is_same == @mass(component).equals(other.mass(component))
+      if not is_same { return false }
+    }
+
+    prove @grains.is_within(other.grains)
+    true
   }
 }
 

@@ -85,19 +85,43 @@ pub fn stays_within_the_supply(
   true
 }
 
-// Separating a mixture and pouring the two parts back together restores each component's mass.
+// Separating a mixture and pouring the two parts back together restores it.
 pub fn separating_loses_nothing(
   before: Mixture<Text>,
   rates: Map<Text, Share>,
   others: Share,
-  component: Text,
 ) -> Bool {
   claim result
 
   var rest = copy before
   var recovered = rest.separate(rates, others)
   recovered.pour(rest)
-  recovered.mass_of(component).compare(before.mass_of(component)) == 0
+  recovered == before
+}
+
+// So does pouring back a portion.
+pub fn portioning_loses_nothing(before: Mixture<Text>, share: Share) -> Bool {
+  claim result
+
+  var rest = copy before
+  var portion = rest.take_share(share)
+  portion.pour(rest)
+  portion == before
+}
+
+// `==` notices any gain, however small.
+pub fn a_gain_is_noticed(before: Mixture<Text>, gain: Mixture<Text>, component: Text) -> Bool {
+  claim result
+
+  var after = copy before
+  after.pour(gain)
+  if gain.mass_of(component).is_zero() { return true }
+  proof ratio.only_adding_zero_changes_nothing(
+    after.mass(component),
+    before.mass(component),
+    gain.mass(component),
+  )
+  after != before
 }
 
 // Diluting gives exactly the target.

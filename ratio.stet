@@ -114,6 +114,12 @@ pub proof fn adding_zero_changes_nothing(sum: Ratio, a: Ratio, zero: Ratio) {
   claim if sum.equals(a.plus(zero)) and zero.is_zero() { sum.equals(a) }
 }
 
+pub proof fn only_adding_zero_changes_nothing(sum: Ratio, a: Ratio, added: Ratio) {
+  require sum.equals(a.plus(added))
+
+  claim if sum.equals(a) { added.is_zero() } by { prove a.equals(a.plus(added)) }
+}
+
 // `part` is counted in units that are `pieces` times smaller than those of `whole`.
 pub proof fn cutting_finer_keeps_the_share(whole: Ratio, share: Ratio, pieces: Int, part: Ratio) {
   require part.bottom == whole.bottom * pieces

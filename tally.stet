@@ -6,9 +6,10 @@ import ./divisors { gcd }
 import ./fraction { divide_exactly }
 import ./share { Share }
 
-// A component whose count is 0 has no entry, so `==` compares what's there.
+// A component whose count is 0 has no entry.
 pub type Tally<C: Key + Copy + Owned> { pub readonly counts: Map<C, Nat>, pub readonly total: Nat }
   claim @total.value() == @counts.values().sum(count => count.value())
+  claim every _, count in @counts { count.value() > 0 }
 
 pub spec fn Tally.count(self, component: C) -> Int {
   claim result >= 0
@@ -211,5 +212,19 @@ proof fn counts_by_entry<C: Key + Copy + Owned>(tally: Tally<C>, components: [C]
   if components.last() is some(last) {
     earlier = components[..components.size - 1]
     counts_by_entry(tally, earlier)
+  }
+}
+
+pub spec fn Tally.is_within(self, other: Tally<C>) -> Bool {
+  every component: C { @count(component) == 0 or other.count(component) > 0 }
+}
+
+// If a tally's components are all in another, the two have the same ones just if they have as many.
+pub proof fn Tally.size_settles_it(self, other: Tally<C>) {
+  claim if @is_within(other) { (@counts.size == other.counts.size) == other.is_within(self) } by {
+    pigeonhole(@counts.keys(), component => component, other.counts.keys())
+    if other.is_within(self) {
+      pigeonhole(other.counts.keys(), component => component, @counts.keys())
+    }
   }
 }

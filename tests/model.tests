@@ -222,6 +222,7 @@ test "two vessels agree with the model" (
     run(step, edit jug, edit cup)
     jug.check(leaving_out)
     cup.check([])
+    expect (jug.real == cup.real) == (jug.model.masses == cup.model.masses)
   }
 }
 
@@ -277,6 +278,14 @@ test "every small pair of mixtures, and every target" {
           part => exact(adjusted.real.mass_of(part)) == adjusted.model.masses[Int(part)]
         )
       }
+    }
+  }
+}
+
+test "two small mixtures are equal just if their masses are" {
+  for code in 0..27 {
+    for other_code in 0..27 {
+      expect (small_vessel(code).real == small_vessel(other_code).real) == (code == other_code)
     }
   }
 }

@@ -76,6 +76,14 @@ pub spec fn Mixture.total_mass(self) -> Ratio {
   Ratio { top: @grains.total.value(), bottom: @scale.value() }
 }
 
+// Each component that has some mass, once, in the mixture's order, for use in claims.
+pub spec fn Mixture.components(self) -> [C] {
+  claim result.all_distinct(component => component)
+  claim every component: C { result.has(component) == not @mass(component).is_zero() }
+
+  @grains.counts.keys()
+}
+
 // The sum of the masses that a list gives for a component.
 pub spec fn listed_mass<C: Key + Copy + Owned>(masses: [(C, Mass)], component: C) -> Ratio {
   (listed, mass) = masses.last() else return Ratio { top: 0, bottom: 1 }
@@ -134,7 +142,10 @@ pub fn Mixture.is_empty(self) -> Bool {
 
 // Returns each component that's present with its mass, in the order that they were added.
 pub fn Mixture.masses(self) -> List<(C, Mass)> {
-  // With `map` and a closure here, the proofs of a program that imports this package didn't pass.
+  claim result.map(entry => entry.0) == @components()
+  claim every (component, mass) in result { mass.value().equals(@mass(component)) }
+
+  // With `map` and a closure here, the proofs in test/imported.sh didn't pass.
   var masses = List<(C, Mass)>()
   for component, count in @grains.counts {
     masses.push((component, in_lowest_terms(count, @scale)))

@@ -54,12 +54,22 @@ pub fn Mixture.share_of(self, component: C, leaving_out: [C] = []) -> Share? {
 // Returns each component that's present and isn't in `leaving_out`, with its share, in the order
 // that they were added. Unless there are none, the shares add up to 1.
 pub fn Mixture.shares(self, leaving_out: [C] = []) -> List<(C, Share)> {
+  claim result.map(entry => entry.0)
+    == @components().filter(component => not leaving_out.has(component))
+  claim every (component, found) in result { @has_share(component, found.value(), leaving_out) }
+
   whole = @grains.total_without(leaving_out)
   if whole.is_zero() { return [] }
   hidden = Set.of(leaving_out)
   var shares = List<(C, Share)>()
   for component, count in @grains.counts {
-    if not hidden.has(component) { shares.push((component, share.of_whole(count, whole))) }
+    invariant every (each, found) in shares { @has_share(each, found.value(), leaving_out) }
+
+    if hidden.has(component) { continue }
+    found = share.of_whole(count, whole)
+    proof ratio.same_bottom_cancels(@mass(component), @total_in_view(leaving_out), found.value())
+    prove @has_share(component, found.value(), leaving_out)
+    shares.push((component, found))
   }
 
   shares

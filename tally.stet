@@ -40,6 +40,9 @@ pub fn Tally.get(self, component: C) -> Nat {
 // Returns the total of every component but these.
 pub fn Tally.total_without(self, components: [C]) -> Nat {
   claim result.value() == @total.value() - @count_among(components)
+  claim every other: C { components.has(other) or @count(other) <= result.value() } by {
+    @total_covers(components + [other])
+  }
 
   var seen = Set<C>(), rest = copy @total
   for done, component in components {

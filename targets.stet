@@ -252,6 +252,5 @@ fn Mixture.concentration(self, component: C, leaving_out: [C], factor: Nat) -> C
 
   part = @grains_in_view(component, leaving_out)
   whole = @grains.total_without(leaving_out)
-  proof @grains.total_covers(leaving_out + [component])
   Concentration { part: part.mul(factor), whole: whole.mul(factor) }
 }

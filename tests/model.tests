@@ -41,8 +41,12 @@ fn exact(fraction: Fraction) -> Number {
   Number { top: fraction.numerator.to_integer(), bottom: fraction.denominator.to_integer() }
 }
 
-// A mass for each Part, in order.
-data Model { masses: List<Number> = List.filled(3, number(0)) }
+// A mass for each of `Part.all`, and the parts that are present, in the order that they came in.
+data Model { masses: List<Number> = List.filled(3, number(0)), order: List<Part> = [] }
+
+fn pure(part: Part) -> Model {
+  Model { masses: Part.all.map(each => number(if each == part { 1 } else { 0 })), order: [part] }
+}
 
 fn Model.total(self, leaving_out: [Part] = []) -> Number {
   var total = number(0)
@@ -61,6 +65,8 @@ fn Model.share(self, part: Part, leaving_out: [Part]) -> Number? {
 
 fn Model.add(edit self, other: Model, factor: Number) {
   for i, edit mass in @masses { mass = mass.plus(other.masses[i].times(factor)) }
+  for part in other.order { @order.push_unique(part) }
+  @order = @order.filter(part => @masses[Int(part)].sign() != 0)
 }
 
 // Solves `part + k * its part == target * (whole + k * its whole)` for k.
@@ -107,6 +113,9 @@ fn Vessel.check(self, leaving_out: [Part]) {
   expect exact(@real.total()) == @model.total()
   expect @real.is_empty() == (@model.total().sign() == 0)
   expect @real == Mixture.of(@real.masses().reversed())
+  expect @real.masses().map(entry => entry.0) == @model.order
+  expect @real.shares(leaving_out).map(entry => entry.0)
+    == @model.order.filter(part => not leaving_out.has(part))
   listed = Map.of_pairs(@real.masses())
   shares = Map.of_pairs(@real.shares(leaving_out))
   for part in Part.all {
@@ -124,7 +133,7 @@ fn Vessel.check(self, leaving_out: [Part]) {
 
 fn Vessel.add(edit self, part: Part, sixths: Int) {
   @real.pour(Mixture.of([(part, Fraction(sixths, 6))]))
-  @model.masses[Int(part)] = @model.masses[Int(part)].plus(number(sixths, 6))
+  @model.add(pure(part), number(sixths, 6))
 }
 
 // Pours in a portion that was really taken from `source`, and moves `expected` between the models.
@@ -135,7 +144,7 @@ fn Vessel.receive(edit self, edit source: Vessel, portion: Mixture<Part>, expect
 }
 
 fn Model.times(self, factor: Number) -> Model {
-  Model { masses: @masses.map(mass => mass.times(factor)) }
+  Model { masses: @masses.map(mass => mass.times(factor)), order: @order }
 }
 
 fn Vessel.adjust(
@@ -171,16 +180,14 @@ fn Vessel.adjust(
 }
 
 fn Vessel.dilute(edit self, part: Part, twelfths: Int, solvent: Part) {
-  var pure = Model {}
-  pure.masses[Int(solvent)] = number(1)
   target = Share(twelfths, 12)
-  expected = @model.multiple_for(part, number(twelfths, 12), pure, [], :unlimited)
+  expected = @model.multiple_for(part, number(twelfths, 12), pure(solvent), [], :unlimited)
   added = @real.dilute(part, target, solvent) catch problem {
     expect expected is none
     match problem {
       Unreachable(refusal) => {
         expect refusal.target == target
-        @model.check_reach(refusal.reach, part, pure, [], :unlimited)
+        @model.check_reach(refusal.reach, part, pure(solvent), [], :unlimited)
       }
       NoShare(_) => expect @model.total().sign() == 0
     }
@@ -189,7 +196,7 @@ fn Vessel.dilute(edit self, part: Part, twelfths: Int, solvent: Part) {
   }
 
   expect exact(added) == expected
-  @model.add(pure, exact(added))
+  @model.add(pure(solvent), exact(added))
 }
 
 // With few values, steps often meet at the edges, such as a target that equals a share.
@@ -258,7 +265,7 @@ fn run(step: Step, edit jug: Vessel, edit cup: Vessel) {
       masses = Part.all.map(
         part => jug.model.masses[Int(part)].times(number(rates.get(part) else others, 12))
       )
-      cup.receive(edit jug, recovered, Model { masses })
+      cup.receive(edit jug, recovered, Model { masses, order: jug.model.order })
     }
     :adjust(part, twelfths, leaving_out, supply) =>
       jug.adjust(part, twelfths, cup, leaving_out, supply)

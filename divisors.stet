@@ -22,6 +22,12 @@ pub spec fn euclid(a: Int, b: Int) -> Int {
 // Returns the greatest common divisor, which is 0 only if both numbers are.
 pub fn gcd(a: Nat, b: Nat) -> Nat {
   claim result.value() == euclid(a.value(), b.value())
+  claim if a.value() > 0 or b.value() > 0 {
+    divides(result.value(), a.value()) and divides(result.value(), b.value())
+  } by {
+    euclid_divides_both(a.value(), b.value())
+  }
+
   claim terminates
 
   if gcd_of_words(a, b) is some(common) { return Nat.from_u64(common) }
@@ -38,6 +44,33 @@ pub fn gcd(a: Nat, b: Nat) -> Nat {
       (x, y) = (y, division.remainder)
     }
   }
+}
+
+// Returns the least common multiple.
+pub fn common_multiple(a: Nat, b: Nat) -> Nat {
+  proved require a.value() > 0, b.value() > 0
+
+  claim result.value() > 0
+  claim divides(a.value(), result.value()) and divides(b.value(), result.value())
+
+  common = gcd(a, b)
+  rest = divide_exactly(b, common)
+  multiple = a.mul(rest)
+  proof multiples_are_divisible(a.value(), rest.value(), multiple.value())
+  proof divisible_is_a_multiple(common.value(), a.value())
+  proof multiples_are_divisible(b.value(), a.value() / common.value(), multiple.value())
+  multiple
+}
+
+// Divides a number by one of its factors.
+pub fn divide_exactly(number: Nat, factor: Nat) -> Nat {
+  proved require divides(factor.value(), number.value())
+
+  claim factor.value() > 0 and result.value() * factor.value() == number.value()
+
+  proof divisible_is_a_multiple(factor.value(), number.value())
+  division = number.div_rem(factor) else panic("a factor isn't 0")
+  division.quotient
 }
 
 // Returns none if either number is too large for a u64.

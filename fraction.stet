@@ -5,7 +5,7 @@ part fraction_text
 import big { Nat }
 import system
 import type_parts { Nothing }
-import ./divisors { euclid, gcd }
+import ./divisors { divide_exactly, euclid, gcd }
 import ./ratio { Ratio }
 
 // A rational number that's 0 or more. It's kept in lowest terms, so `==` compares values.
@@ -108,15 +108,4 @@ pub fn in_lowest_terms(numerator: Nat, denominator: Nat) -> Fraction {
     bottom.value(),
   )
   Fraction { numerator: top, denominator: bottom }
-}
-
-// Divides by a factor that came from `gcd`, and tests that there is no remainder.
-pub fn divide_exactly(number: Nat, factor: Nat) -> Nat {
-  claim factor.value() > 0 and result.value() * factor.value() == number.value()
-
-  if number.div_rem(factor) is some(division) and division.remainder.is_zero() {
-    return division.quotient
-  }
-
-  panic("a greatest common divisor leaves no remainder")
 }

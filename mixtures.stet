@@ -6,9 +6,9 @@ part pouring, portions, separating, shares, targets
 part proofs/pouring_in
 
 import big { Nat }
-import ./divisors { gcd }
+import ./divisors { common_multiple, divide_exactly, divides }
 import ./dosing { Concentration, Dosing }
-import ./fraction { divide_exactly, in_lowest_terms }
+import ./fraction { in_lowest_terms }
 import ./ratio
 import ./share
 import ./tally { Tally }
@@ -107,7 +107,11 @@ pub fn Mixture.of(masses: [(C, Mass)]) -> Mixture<C> {
   }
 
   var scale = Nat.from_u64(1)
-  for (_, mass) in masses { scale = common_multiple(scale, mass.denominator) }
+  for done, (_, mass) in masses {
+    invariant every i in 0..done { divides(masses[i].1.denominator.value(), scale.value()) }
+
+    scale = common_multiple(scale, mass.denominator)
+  }
 
   var mixture = Mixture { grains: Tally<C>.new(), scale }
   for done, (component, mass) in masses {
@@ -171,11 +175,4 @@ fn Mixture.reduce(edit self) {
   common = @grains.common_factor(@scale)
   @grains.divide(common)
   @scale = divide_exactly(@scale, common)
-}
-
-// Returns the least common multiple.
-fn common_multiple(a: Nat, b: Nat) -> Nat {
-  claim if a.value() > 0 and b.value() > 0 { result.value() > 0 }
-
-  a.mul(divide_exactly(b, gcd(a, b)))
 }

@@ -2,8 +2,7 @@
 // here need no fractions, and no greatest common divisor for each component.
 
 import big { Nat }
-import ./divisors { gcd }
-import ./fraction { divide_exactly }
+import ./divisors { divide_exactly, divides, gcd }
 import ./share { Share }
 
 // A component whose count is 0 has no entry.
@@ -105,6 +104,10 @@ pub fn Tally.multiply(edit self, factor: Nat) {
 // Cuts each grain into `pieces`, and returns the pieces that its component's rate takes and those
 // that it leaves. Each of those rates has to take a whole number of them.
 pub fn Tally.split(self, pieces: Nat, rates: Map<C, Share>, others: Share) -> (Tally<C>, Tally<C>) {
+  proved require every component, _ in @counts {
+    divides((rates.get(component) else others).value().bottom, pieces.value())
+  }
+
   claim result.0.total.value() + result.1.total.value() == @total.value() * pieces.value()
   claim every component: C {
     is_split(
@@ -155,11 +158,26 @@ pub spec fn is_split(whole: Int, rate: Share, taken: Int, left: Int) -> Bool {
   taken + left == whole and taken * rate.value().bottom == whole * rate.value().top
 }
 
+// Whether `factor` divides each count, and so the total.
+pub spec fn Tally.has_factor(self, factor: Int) -> Bool {
+  divides(factor, @total.value()) and every _, count in @counts { divides(factor, count.value()) }
+}
+
 // Returns the greatest number that divides `number` and every count.
 pub fn Tally.common_factor(self, number: Nat) -> Nat {
+  proved require number.value() > 0
+
+  claim divides(result.value(), number.value()) and @has_factor(result.value())
+
   // The total often settles it, which saves looking at the counts.
   var common = gcd(number, @total)
   for _, count in @counts {
+    invariant common.value() > 0
+    invariant divides(common.value(), number.value()) and divides(common.value(), @total.value())
+    invariant every each, seen in @counts {
+      _rest.has(each) or divides(common.value(), seen.value())
+    }
+
     if common.to_u64() == 1 { break }
     common = gcd(common, count)
   }
@@ -169,6 +187,8 @@ pub fn Tally.common_factor(self, number: Nat) -> Nat {
 
 // Divides each count by a factor that they all have.
 pub fn Tally.divide(edit self, factor: Nat) {
+  proved require @has_factor(factor.value())
+
   claim @total.value() * factor.value() == (old @total).value()
   claim every component: C {
     @count(component) * factor.value() == (old self).count(component)

@@ -118,3 +118,16 @@ pub proof fn lowest_terms_are_unique(a: Int, b: Int, c: Int, d: Int) {
     prove b == d
   }
 }
+
+pub proof fn divides_is_transitive(a: Int, b: Int, c: Int) {
+  about divides(a, b), divides(b, c)
+  claim if divides(a, b) and divides(b, c) { divides(a, c) } by {
+    divisible_is_a_multiple(b, c)
+    combinations_are_divisible(a, c, c / b, b, 0, b)
+  }
+}
+
+pub proof fn one_divides_everything(number: Int) {
+  about divides(1, number)
+  claim divides(1, number)
+}

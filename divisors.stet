@@ -28,6 +28,7 @@ pub fn gcd(a: Nat, b: Nat) -> Nat {
     euclid_divides_both(a.value(), b.value())
   }
 
+  claim never panics except ["deep recursion"]
   claim terminates
 
   if gcd_of_words(a, b) is some(common) { return Nat.from_u64(common) }
@@ -93,7 +94,9 @@ data Steps { a: u64, b: u64, c: u64, d: u64 }
 
 spec fn Steps.can_be_undone(self) -> Bool { @a * @d - @b * @c == 1 or @a * @d - @b * @c == -1 }
 
-spec fn Steps.is_small(self) -> Bool { max(max(@a, @b), max(@c, @d)) < 1 << 31 }
+spec fn Steps.is_small(self) -> Bool {
+  @a < 1 << 31 and @b < 1 << 31 and @c < 1 << 31 and @d < 1 << 31
+}
 
 // Takes many steps at once, by Lehmer's method: it guesses them from the numbers' leading bits, and
 // then applies them to the whole numbers. Any steps that can be undone keep the divisor, so a wrong
@@ -113,6 +116,7 @@ fn skip_ahead(x: Nat, y: Nat) -> (Nat, Nat)? {
 
 // Guesses the steps that take about 60 bits off these numbers.
 fn two_rounds(x: i128, y: i128) -> Steps? {
+  claim never panics
   claim if result is some(steps) { steps.can_be_undone() }
 
   first = try one_round(x, y)
@@ -128,6 +132,7 @@ fn two_rounds(x: i128, y: i128) -> Steps? {
 
 // Takes steps on the numbers' leading 64 bits, until too few are left to go by.
 fn one_round(x: i128, y: i128) -> Steps? {
+  claim never panics
   claim if result is some(steps) { steps.can_be_undone() and steps.is_small() }
 
   shift = 64 - u64.wrap(max(x, y) >> 64).leading_zeros()

@@ -26,6 +26,7 @@ pub spec fn Reach.contains(self, target: Ratio) -> Bool {
 
 // Returns true if some addition gives exactly this share.
 pub fn Reach.has(self, target: Share) -> Bool {
+  claim never panics except ["deep recursion"]
   claim result == @contains(target.value())
 
   from_current = target.compare(@current)
@@ -36,6 +37,8 @@ pub fn Reach.has(self, target: Share) -> Bool {
 // A reach prints as "from 5% up to 12%", or as "from 40% down to, but not including, 0%".
 pub Reach is Shown {
   fn text(self) -> Text {
+    claim never panics except ["deep recursion"]
+
     if @current == @limit { return "only {readable(@current)}" }
     direction = if @current.compare(@limit) < 0 { "up" } else { "down" }
     to = if @includes_limit { "to" } else { "to, but not including," }
@@ -59,6 +62,7 @@ pub type Dosing {
   pub readonly supply: Supply,
 }
   claim @base.whole.value() > 0
+  claim @base.part.value() <= @base.whole.value()
   claim @additive.part.value() <= @additive.whole.value()
 
 // Returns none if the base has no share to adjust.
@@ -67,6 +71,7 @@ pub fn Dosing.of(
   take additive: Concentration,
   supply: Supply,
 ) -> Dosing? {
+  proved require base.part.value() <= base.whole.value()
   proved require additive.part.value() <= additive.whole.value()
 
   claim (result is none) == ((old base).whole.value() == 0)

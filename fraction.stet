@@ -34,6 +34,7 @@ pub proof fn Fraction.equals_by_value(self, other: Fraction) {
 pub fn Fraction.new(numerator: Int, denominator: Int = 1) -> Fraction {
   require numerator >= 0, denominator > 0
 
+  claim never panics except ["deep recursion"]
   claim result.value().equals(Ratio { top: numerator, bottom: denominator })
 
   in_lowest_terms(Nat.from_u64(u64(numerator)), Nat.from_u64(u64(denominator)))
@@ -41,6 +42,7 @@ pub fn Fraction.new(numerator: Int, denominator: Int = 1) -> Fraction {
 
 // Returns a quotient of numbers of any size, or none if the denominator is 0.
 pub fn Fraction.from_big(numerator: Nat, denominator: Nat) -> Fraction? {
+  claim never panics except ["deep recursion"]
   claim (result is none) == (denominator.value() == 0)
   claim if result is some(quotient) {
     quotient.value().equals(Ratio { top: numerator.value(), bottom: denominator.value() })
@@ -50,6 +52,7 @@ pub fn Fraction.from_big(numerator: Nat, denominator: Nat) -> Fraction? {
 }
 
 pub fn Fraction.is_zero(self) -> Bool {
+  claim never panics
   claim result == @value().is_zero()
 
   @numerator.is_zero()
@@ -57,6 +60,7 @@ pub fn Fraction.is_zero(self) -> Bool {
 
 // Returns -1, 0 or 1, as this number is less than, equal to or greater than `other`.
 pub fn Fraction.compare(self, other: Fraction) -> Int {
+  claim never panics except ["deep recursion"]
   claim -1 <= result <= 1
   claim (result < 0) == @value().is_below(other.value())
   claim (result == 0) == @value().equals(other.value())
@@ -65,6 +69,7 @@ pub fn Fraction.compare(self, other: Fraction) -> Int {
 }
 
 pub fn Fraction.add(self, other: Fraction) -> Fraction {
+  claim never panics except ["deep recursion"]
   claim result.value().equals(@value().plus(other.value()))
 
   sum = @numerator.mul(other.denominator).add(other.numerator.mul(@denominator))
@@ -73,6 +78,7 @@ pub fn Fraction.add(self, other: Fraction) -> Fraction {
 
 // Returns this number minus `other`, or none if `other` is larger.
 pub fn Fraction.checked_sub(self, other: Fraction) -> Fraction? {
+  claim never panics except ["deep recursion"]
   claim (result is none) == @value().is_below(other.value())
   claim if result is some(difference) { difference.value().plus(other.value()).equals(@value()) }
 
@@ -81,6 +87,7 @@ pub fn Fraction.checked_sub(self, other: Fraction) -> Fraction? {
 }
 
 pub fn Fraction.mul(self, other: Fraction) -> Fraction {
+  claim never panics except ["deep recursion"]
   claim result.value().equals(@value().times(other.value()))
 
   in_lowest_terms(@numerator.mul(other.numerator), @denominator.mul(other.denominator))
@@ -88,6 +95,7 @@ pub fn Fraction.mul(self, other: Fraction) -> Fraction {
 
 // Returns this number divided by `other`, or none if `other` is 0.
 pub fn Fraction.checked_div(self, other: Fraction) -> Fraction? {
+  claim never panics except ["deep recursion"]
   claim (result is none) == other.value().is_zero()
   claim if result is some(quotient) { quotient.value().times(other.value()).equals(@value()) }
 

@@ -8,15 +8,29 @@ part of fraction
 pub Fraction is Shown, FromText {
   misfit = "must be a number such as 12, 0.75 or 1/3"
 
-  fn text(self) -> Text { @finite_decimal() else "{@numerator}/{@denominator}" }
-  fn read(text: Str) -> Fraction? { parse(text, big.max_decimal_digits) }
-  fn read_saved(text: Str) -> Fraction? { parse(text, system.no_limit) }
+  fn text(self) -> Text {
+    claim never panics except ["deep recursion"]
+
+    @finite_decimal() else "{@numerator}/{@denominator}"
+  }
+
+  fn read(text: Str) -> Fraction? {
+    claim never panics except ["deep recursion"]
+
+    parse(text, big.max_decimal_digits)
+  }
+
+  fn read_saved(text: Str) -> Fraction? {
+    claim never panics except ["deep recursion"]
+
+    parse(text, system.no_limit)
+  }
 }
 
 // Where a Fraction is expected, a literal such as "12.5" is one. It's checked when you build.
 pub Fraction is FromLiteral<()> {
   fn plan(pieces: [Str], _known: [Nothing?]) -> Fraction fails Refused {
-    Fraction.read(pieces[0])
+    Fraction.read(pieces.join(""))
       else fail Refused { message: "expected a number such as 12, 0.75 or 1/3" }
   }
 
@@ -25,6 +39,8 @@ pub Fraction is FromLiteral<()> {
 
 // Returns the number with this many decimal places, for showing to people.
 pub fn Fraction.to_fixed(self, places: Size, rounding: Round = :half_up) -> Text {
+  claim never panics except ["deep recursion"]
+
   shifted = @numerator.mul(power_of_ten(places)).to_integer()
   rounded =
     shifted.div_rounded(@denominator.to_integer(), rounding) else panic("a denominator isn't 0")
@@ -35,11 +51,15 @@ pub fn Fraction.to_fixed(self, places: Size, rounding: Round = :half_up) -> Text
 
 // Returns the nearest F64, or none if the number is too large for one.
 pub fn Fraction.to_float(self) -> F64? {
+  claim never panics except ["deep recursion"]
+
   @numerator.to_integer().divide_to_float(@denominator.to_integer())
 }
 
 // Returns all of the number's decimal digits, or none if they never end.
 pub fn Fraction.finite_decimal(self) -> Text? {
+  claim never panics except ["deep recursion"]
+
   // If any power of ten is a multiple of the denominator, then this one is.
   places = @denominator.bit_length()
   division = power_of_ten(places).div_rem(@denominator) else panic("a denominator isn't 0")

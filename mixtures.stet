@@ -2,6 +2,11 @@
 
 pub module
 
+// The public calls also claim that they never panic. That leaves out "deep recursion", since `big`
+// multiplies and divides long numbers by halving them, and nothing bounds that depth for the
+// prover.
+must only panic explicitly
+
 part pouring, portions, separating, shares, targets
 part proofs/pouring_in
 
@@ -41,6 +46,7 @@ pub type Mixture<C: Key + Copy + Owned> { grains: Tally<C>, scale: Nat }
 
 Mixture<C> is Equal {
   fn equals(self, other: Self) -> Bool {
+    claim never panics except ["deep recursion"]
     claim result == every component: C { @mass(component).equals(other.mass(component)) }
 
     proof @grains.size_settles_it(other.grains)
@@ -93,6 +99,7 @@ pub spec fn listed_mass<C: Key + Copy + Owned>(masses: [(C, Mass)], component: C
 
 // Returns a mixture with nothing in it.
 pub fn Mixture.new() -> Mixture<C> {
+  claim never panics
   claim result.total_mass().is_zero()
   claim every component: C { result.mass(component).is_zero() }
 
@@ -102,6 +109,7 @@ pub fn Mixture.new() -> Mixture<C> {
 // Returns a mixture with these masses. If a component is listed more than once, its masses are
 // added up.
 pub fn Mixture.of(masses: [(C, Mass)]) -> Mixture<C> {
+  claim never panics except ["deep recursion"]
   claim every component: C {
     result.mass(component).equals(listed_mass(masses, component))
   }
@@ -126,6 +134,7 @@ pub fn Mixture.of(masses: [(C, Mass)]) -> Mixture<C> {
 
 // Returns a component's mass, which is 0 if the mixture has none of it.
 pub fn Mixture.mass_of(self, component: C) -> Mass {
+  claim never panics except ["deep recursion"]
   claim result.value().equals(@mass(component))
 
   in_lowest_terms(@grains.get(component), @scale)
@@ -133,12 +142,14 @@ pub fn Mixture.mass_of(self, component: C) -> Mass {
 
 // Returns the mass of the whole mixture.
 pub fn Mixture.total(self) -> Mass {
+  claim never panics except ["deep recursion"]
   claim result.value().equals(@total_mass())
 
   in_lowest_terms(@grains.total, @scale)
 }
 
 pub fn Mixture.is_empty(self) -> Bool {
+  claim never panics
   claim result == @total_mass().is_zero()
 
   @grains.total.is_zero()
@@ -146,6 +157,7 @@ pub fn Mixture.is_empty(self) -> Bool {
 
 // Returns each component that's present with its mass, in the order that they were added.
 pub fn Mixture.masses(self) -> List<(C, Mass)> {
+  claim never panics except ["deep recursion"]
   claim result.map(entry => entry.0) == @components()
   claim every (component, mass) in result { mass.value().equals(@mass(component)) }
 
@@ -161,6 +173,8 @@ pub fn Mixture.masses(self) -> List<(C, Mass)> {
 // A mixture prints as "water: 85, sugar: 12.5".
 pub Mixture<C: Shown> is Shown {
   fn text(self) -> Text {
+    claim never panics except ["deep recursion"]
+
     if @is_empty() { return "nothing" }
     @masses().map(((component, mass)) => "{component}: {mass}").join(", ")
   }

@@ -6,7 +6,11 @@ part of mixtures
 pub data NotEnough { wanted: Mass, available: Mass }
 
 pub NotEnough is Shown {
-  fn text(self) -> Text { "can't take {@wanted} from a mixture of {@available}" }
+  fn text(self) -> Text {
+    claim never panics except ["deep recursion"]
+
+    "can't take {@wanted} from a mixture of {@available}"
+  }
 }
 
 // Whether each component's mass in this mixture is `factor` times its mass in `original`.
@@ -18,6 +22,7 @@ pub spec fn Mixture.is_multiple_of(self, original: Mixture<C>, factor: Ratio) ->
 
 // Returns the same recipe in `factor` times the amount, and takes nothing from this mixture.
 pub fn Mixture.scaled(self, factor: Fraction) -> Mixture<C> {
+  claim never panics except ["deep recursion"]
   claim result.is_multiple_of(self, factor.value())
 
   var scaled = Mixture { grains: Tally<C>.new(), scale: @scale.mul(factor.denominator) }
@@ -28,6 +33,7 @@ pub fn Mixture.scaled(self, factor: Fraction) -> Mixture<C> {
 
 // Removes a share of this mixture, and returns it.
 pub fn Mixture.take_share(edit self, share: Share) -> Mixture<C> {
+  claim never panics except ["deep recursion"]
   claim result.is_multiple_of(old self, share.value())
   claim (old self).is_sum_of(result, self)
 
@@ -38,6 +44,7 @@ pub fn Mixture.take_share(edit self, share: Share) -> Mixture<C> {
 
 // Removes this much of the mixture, and returns it.
 pub fn Mixture.take_mass(edit self, mass: Mass) -> Mixture<C> fails NotEnough {
+  claim never panics except ["deep recursion"]
   claim fails == (old self).total_mass().is_below(mass.value())
   claim if fails { identical(self, old self) }
   claim if fails NotEnough(refusal) {

@@ -17,6 +17,7 @@ pub spec fn Mixture.is_sum_of(self, a: Mixture<C>, b: Mixture<C>) -> Bool {
 
 // Adds all of `other` to this mixture. Like any argument, `other` itself is left as it was.
 pub fn Mixture.pour(edit self, other: Mixture<C>) {
+  claim never panics except ["deep recursion"]
   claim @is_sum_of(old self, other)
 
   // This doesn't end with `reduce`, which may visit every component however little was poured.
@@ -28,6 +29,7 @@ pub fn Mixture.pour(edit self, other: Mixture<C>) {
 
 // Returns what you get by pouring all of these together.
 pub fn Mixture.blend(mixtures: [Mixture<C>]) -> Mixture<C> {
+  claim never panics except ["deep recursion"]
   claim every component: C {
     result.mass(component).equals(combined_mass(mixtures, component))
   }

@@ -5,6 +5,7 @@ part of mixtures
 // Removes each component at its own recovery rate, and returns what was recovered. The rest stays
 // in this mixture. `others` is the rate of any component that isn't in `rates`.
 pub fn Mixture.separate(edit self, rates: Map<C, Share>, others: Share) -> Mixture<C> {
+  claim never panics except ["deep recursion"]
   claim (old self).is_sum_of(result, self)
   claim every component: C {
     rate = rates.get(component) else others

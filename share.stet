@@ -26,6 +26,7 @@ pub proof fn Share.equals_by_value(self, other: Share) {
 pub fn Share.new(part: Int, whole: Int) -> Share {
   require 0 <= part <= whole, whole > 0
 
+  claim never panics except ["deep recursion"]
   claim result.value().equals(Ratio { top: part, bottom: whole })
 
   Share { fraction: Fraction(part, whole) }
@@ -33,6 +34,7 @@ pub fn Share.new(part: Int, whole: Int) -> Share {
 
 // Returns a fraction as a share, or none if it's more than 1.
 pub fn Share.from_fraction(take number: Fraction) -> Share? {
+  claim never panics
   claim (result is none) == (number.value().top > number.value().bottom)
   claim if result is some(share) { share.fraction == number }
 
@@ -41,8 +43,9 @@ pub fn Share.from_fraction(take number: Fraction) -> Share? {
 
 // Returns the share that `part` is of `whole`, for code that knows it to be one.
 pub fn of_whole(part: Nat, whole: Nat) -> Share {
-  proved require whole.value() > 0
+  proved require whole.value() > 0, part.value() <= whole.value()
 
+  claim never panics except ["deep recursion"]
   claim result.value().equals(Ratio { top: part.value(), bottom: whole.value() })
 
   Share.from_fraction(fraction.in_lowest_terms(part, whole))
@@ -51,6 +54,7 @@ pub fn of_whole(part: Nat, whole: Nat) -> Share {
 
 // Returns what's left of the whole, which is 1 minus this share.
 pub fn Share.complement(self) -> Share {
+  claim never panics except ["deep recursion"]
   claim result.value().plus(@value()).equals(Ratio { top: 1, bottom: 1 })
 
   rest = @fraction.denominator.checked_sub(@fraction.numerator) else panic("a share is at most 1")
@@ -59,6 +63,7 @@ pub fn Share.complement(self) -> Share {
 
 // Returns -1, 0 or 1, as this share is less than, equal to or greater than `other`.
 pub fn Share.compare(self, other: Share) -> Int {
+  claim never panics except ["deep recursion"]
   claim -1 <= result <= 1
   claim (result < 0) == @value().is_below(other.value())
   claim (result == 0) == @value().equals(other.value())
@@ -68,6 +73,8 @@ pub fn Share.compare(self, other: Share) -> Int {
 
 // Returns a rounded percentage, such as "33.3%", for showing to people.
 pub fn Share.to_percent(self, places: Size, rounding: Round = :half_up) -> Text {
+  claim never panics except ["deep recursion"]
+
   "{@percentage().to_fixed(places, rounding)}%"
 }
 
@@ -77,17 +84,28 @@ pub Share is Shown, FromText {
   misfit = "must be a share from 0 to 1, such as 12.5%, 0.125 or 1/8"
 
   fn text(self) -> Text {
+    claim never panics except ["deep recursion"]
+
     if @percentage().finite_decimal() is some(digits) { "{digits}%" } else { "{@fraction}" }
   }
 
-  fn read(text: Str) -> Share? { parse(text, big.max_decimal_digits) }
-  fn read_saved(text: Str) -> Share? { parse(text, system.no_limit) }
+  fn read(text: Str) -> Share? {
+    claim never panics except ["deep recursion"]
+
+    parse(text, big.max_decimal_digits)
+  }
+
+  fn read_saved(text: Str) -> Share? {
+    claim never panics except ["deep recursion"]
+
+    parse(text, system.no_limit)
+  }
 }
 
 // Where a Share is expected, a literal such as "12.5%" is one. It's checked when you build.
 pub Share is FromLiteral<()> {
   fn plan(pieces: [Str], _known: [Nothing?]) -> Share fails Refused {
-    Share.read(pieces[0])
+    Share.read(pieces.join(""))
       else fail Refused { message: "expected a share from 0 to 1, such as 12.5%, 0.125 or 1/8" }
   }
 

@@ -25,6 +25,7 @@ pub spec fn Mixture.has_share(self, component: C, exact: Ratio, leaving_out: [C]
 // Returns a component's share of the mixture, as if it had none of the components in `leaving_out`.
 // Returns none if that leaves nothing to have a share of.
 pub fn Mixture.share_of(self, component: C, leaving_out: [C] = []) -> Share? {
+  claim never panics except ["deep recursion"]
   claim @total_in_view(leaving_out).top >= 0
   claim (result is none) == @total_in_view(leaving_out).is_zero()
   claim if result is some(found) { @has_share(component, found.value(), leaving_out) }
@@ -54,6 +55,7 @@ pub fn Mixture.share_of(self, component: C, leaving_out: [C] = []) -> Share? {
 // Returns each component that's present and isn't in `leaving_out`, with its share, in the order
 // that they were added. Unless there are none, the shares add up to 1.
 pub fn Mixture.shares(self, leaving_out: [C] = []) -> List<(C, Share)> {
+  claim never panics except ["deep recursion"]
   claim result.map(entry => entry.0)
     == @components().filter(component => not leaving_out.has(component))
   claim every (component, found) in result { @has_share(component, found.value(), leaving_out) }

@@ -38,6 +38,7 @@ pub fn Tally.get(self, component: C) -> Nat {
 
 // Returns the total of every component but these.
 pub fn Tally.total_without(self, components: [C]) -> Nat {
+  claim never panics
   claim result.value() == @total.value() - @count_among(components)
   claim every other: C { components.has(other) or @count(other) <= result.value() } by {
     @total_covers(components + [other])
@@ -50,6 +51,7 @@ pub fn Tally.total_without(self, components: [C]) -> Nat {
 
     if seen.has(component) { continue }
     seen.add(component)
+    proof @total_covers(components[..done + 1])
     rest = rest.checked_sub(@get(component)) else panic("the total includes every count")
   }
 

@@ -6,7 +6,11 @@ part of mixtures
 pub data Unreachable { target: Share, reach: Reach }
 
 pub Unreachable is Shown {
-  fn text(self) -> Text { "can't reach {@target}: the share can be {@reach}" }
+  fn text(self) -> Text {
+    claim never panics except ["deep recursion"]
+
+    "can't reach {@target}: the share can be {@reach}"
+  }
 }
 
 // The mixture is empty, or all of it was left out. Every amount of an additive would then give the
@@ -14,7 +18,11 @@ pub Unreachable is Shown {
 pub data NoShare {}
 
 pub NoShare is Shown {
-  fn text(self) -> Text { "there's nothing in the mixture to have a share of" }
+  fn text(self) -> Text {
+    claim never panics
+
+    "there's nothing in the mixture to have a share of"
+  }
 }
 
 // Whether this mixture and `multiple` times the additive have the share `target` between them.
@@ -76,6 +84,7 @@ pub fn Mixture.addition_for(
 ) -> Mixture<C> fails Unreachable | NoShare {
   spec has_shares = @total_in_view(leaving_out).top > 0
 
+  claim never panics except ["deep recursion"]
   claim (fails NoShare) == not has_shares
   claim succeeds
     == (has_shares and @can_reach(component, target.value(), additive, leaving_out, supply))
@@ -137,6 +146,7 @@ pub fn Mixture.reach(
   leaving_out: [C] = [],
   supply: Supply = :unlimited,
 ) -> Reach? {
+  claim never panics except ["deep recursion"]
   claim (result is not none) == (@total_in_view(leaving_out).top > 0)
   claim if result is some(reach) { @has_reach(reach, component, additive, leaving_out, supply) }
 
@@ -147,6 +157,7 @@ pub fn Mixture.reach(
 // dilute with a mixture, pour in what `addition_for` suggests.
 pub fn Mixture.dilute(edit self, component: C, target: Share, solvent: C) -> Mass
     fails Unreachable | NoShare {
+  claim never panics except ["deep recursion"]
   claim succeeds
     == (not (old self).total_mass().is_zero()
       and (old self).can_reach(component, target.value(), one_unit_of(solvent), [], :unlimited))

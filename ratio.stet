@@ -127,3 +127,28 @@ pub proof fn cutting_finer_keeps_the_share(whole: Ratio, share: Ratio, pieces: I
 
   claim part.equals(whole.times(share))
 }
+
+// `a` and `b` are counted in units that are `pieces` times smaller than those of `whole`.
+pub proof fn cutting_finer_keeps_the_sum(whole: Ratio, pieces: Int, a: Ratio, b: Ratio) {
+  require a.bottom == whole.bottom * pieces, b.bottom == a.bottom
+  require a.top + b.top == whole.top * pieces
+
+  claim whole.equals(a.plus(b))
+}
+
+// `fine_part` and `fine_whole` count `part` and `whole` in units that are `pieces` times smaller.
+pub proof fn finer_units_keep_the_share(
+  part: Ratio,
+  whole: Ratio,
+  pieces: Int,
+  fine_part: Int,
+  fine_whole: Int,
+  share: Ratio,
+) {
+  require part.bottom == whole.bottom, pieces > 0
+  require fine_part == part.top * pieces, fine_whole == whole.top * pieces
+
+  claim part.equals(whole.times(share)) == (fine_part * share.bottom == fine_whole * share.top)
+
+  same_bottom_cancels(part, whole, share)
+}

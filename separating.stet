@@ -29,7 +29,23 @@ pub fn Mixture.separate(edit self, rates: Map<C, Share>, others: Share) -> Mixtu
   scale = @scale.mul(pieces)
   var recovered = Mixture { grains: taken, scale }
   self = Mixture { grains: left, scale }
-  prove (old self).is_sum_of(recovered, self)
+  proof ratio.cutting_finer_keeps_the_sum(
+    (old self).total_mass(),
+    pieces.value(),
+    recovered.total_mass(),
+    @total_mass(),
+  )
+  prove every component: C {
+    (old self).mass(component).equals(recovered.mass(component).plus(@mass(component)))
+  } by {
+    ratio.cutting_finer_keeps_the_sum(
+      (old self).mass(component),
+      pieces.value(),
+      recovered.mass(component),
+      @mass(component),
+    )
+  }
+
   prove every component: C {
     rate = rates.get(component) else others
     recovered.mass(component).equals((old self).mass(component).times(rate.value()))

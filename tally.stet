@@ -150,6 +150,10 @@ pub fn Tally.split(self, pieces: Nat, rates: Map<C, Share>, others: Share) -> (T
     )
     taken.add(component, count.mul(pieces_taken))
     left.add(component, count.mul(pieces_left))
+
+    // Without this step, the search for a proof takes several seconds.
+    prove taken.total.value() + left.total.value()
+      == (@total.value() - pending + count.value()) * pieces.value()
   }
 
   (taken, left)

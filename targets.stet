@@ -253,6 +253,19 @@ fn Mixture.dosing(
     ratio.same_bottom_cancels(part, whole, target)
   }
 
+  prove every own: Ratio {
+    problem.gives(Ratio { top: 0, bottom: 1 }, own) == @has_share(component, own, leaving_out)
+  } by {
+    ratio.finer_units_keep_the_share(
+      @mass_in_view(component, leaving_out),
+      @total_in_view(leaving_out),
+      additive.scale.value(),
+      problem.base.part.value(),
+      problem.base.whole.value(),
+      own,
+    )
+  }
+
   problem
 }
 

@@ -1,4 +1,6 @@
 fn dosing(base: (u64, u64), additive: (u64, u64), supply: Supply) -> Dosing {
+  require base.1 > 0, base.0 <= base.1, additive.0 <= additive.1
+
   Dosing { base: concentration(base), additive: concentration(additive), supply }
 }
 

@@ -46,6 +46,16 @@ test "anything else is refused" {
   expect Fraction.read(text) is none
 }
 
+test "a point or a slash needs a digit on each side" {
+  expect Fraction.read(each("1.", ".5", "1/", "/2")) is none
+}
+
+test "each run of digits can have 5,000, and no more" {
+  (before, after) = each(("", ""), ("", ".5"), ("0.", ""), ("", "/3"), ("1/", ""))
+  expect Fraction.read(before + "7".repeat(5000) + after) is not none
+  expect Fraction.read(before + "7".repeat(5001) + after) is none
+}
+
 test "a literal is a fraction" {
   mass: Fraction = "12.5"
   expect mass.add("1/3") == Fraction(77, 6)
@@ -68,4 +78,19 @@ test "rounding for display" {
   expect Fraction(5, 2).to_fixed(0) == "3" and Fraction(5, 2).to_fixed(0, :half_even) == "2"
   expect Fraction(9999, 1000).to_fixed(2) == "10.00" and Fraction(0).to_fixed(1) == "0.0"
   expect Fraction(1, 3).to_float() == 1.0 / 3.0
+}
+
+type Places = Int where 1 <= it <= 6
+
+test "rounding agrees with Ints" (top: u16, bottom: Positive, places: Places, rounding: Round) {
+  unit = 10.pow(places)
+  rounded = Int(top).mul_div(unit, bottom, rounding) else panic("that fits in an Int")
+  expect Fraction(top, bottom).to_fixed(places, rounding)
+    == "{rounded / unit}.{(rounded % unit).zero_pad(places)}"
+}
+
+test "a float is the nearest one, or none if there's none that large" {
+  (huge, three) = (power_of_ten(400), Nat.from_u64(3))
+  expect in_lowest_terms(huge, three).to_float() is none
+  expect in_lowest_terms(huge.add(Nat.from_u64(1)), huge.mul(three)).to_float() == 1.0 / 3.0
 }

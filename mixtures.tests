@@ -188,6 +188,7 @@ test "a mixture with nothing in view has no share to adjust" {
   expect mix([]).addition_for(:sugar, "50%", syrup) fails NoShare {}
   expect mix([(:water, "1")]).addition_for(:sugar, "50%", syrup, [:water]) fails NoShare {}
   expect mix([]).reach(:sugar, syrup) is none
+  expect "{NoShare {}}" == "there's nothing in the mixture to have a share of"
 }
 
 test "diluting adds just the solvent, and says how much" {
@@ -239,4 +240,13 @@ test "taking a portion and pouring it back doesn't make the numbers grow" {
   var jug = mix([(:water, "9"), (:sugar, "1")])
   for _ in 0..100 { jug.pour(jug.take_share("1/7")) }
   expect jug == mix([(:water, "9"), (:sugar, "1")]) and jug.scale.to_u64() == 7
+}
+
+test "separating and pouring back doesn't make the numbers grow" {
+  var jug = mix([(:water, "9"), (:sugar, "1")])
+  for _ in 0..100 {
+    jug.pour(jug.separate(Map.of_pairs([(:sugar, "1/3")]), others: "1/7"))
+  }
+
+  expect jug == mix([(:water, "9"), (:sugar, "1")]) and jug.scale.to_u64() == 21
 }

@@ -1,3 +1,4 @@
+import bytes
 import json
 
 test "a share can be written in three ways" {
@@ -23,3 +24,13 @@ test "what's written reads back" (part: u16, rest: u16) {
 
 expect Share(1, 3).compare(Share(1, 2)) < 0 and Share(2, 4).compare("50%") == 0
 expect Share(1, 3).complement() == "2/3" and Share(1, 1).complement() == "0%"
+
+test "a percentage takes a half upward" {
+  expect Share(1, 8).to_percent(0) == "13%" and Share(1, 8).to_percent(0, :half_even) == "12%"
+}
+
+test "a share that's too long to take from outside can still be saved as bytes" {
+  long = of_whole(Nat.from_u64(1), Nat.from_u64(3).pow(11_000))
+  expect Share.read("{long}") is none
+  expect bytes.try_decode<Share>(bytes.encode(long)) == long
+}

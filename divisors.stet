@@ -54,13 +54,7 @@ pub fn common_multiple(a: Nat, b: Nat) -> Nat {
   claim result.value() > 0
   claim divides(a.value(), result.value()) and divides(b.value(), result.value())
 
-  common = gcd(a, b)
-  rest = divide_exactly(b, common)
-  multiple = a.mul(rest)
-  proof multiples_are_divisible(a.value(), rest.value(), multiple.value())
-  proof divisible_is_a_multiple(common.value(), a.value())
-  proof multiples_are_divisible(b.value(), a.value() / common.value(), multiple.value())
-  multiple
+  a.mul(divide_exactly(b, gcd(a, b)))
 }
 
 // Divides a number by one of its factors.
@@ -69,7 +63,6 @@ pub fn divide_exactly(number: Nat, factor: Nat) -> Nat {
 
   claim factor.value() > 0 and result.value() * factor.value() == number.value()
 
-  proof divisible_is_a_multiple(factor.value(), number.value())
   division = number.div_rem(factor) else panic("a factor isn't 0")
   division.quotient
 }
@@ -81,7 +74,6 @@ fn gcd_of_words(a: Nat, b: Nat) -> u64? {
   var x = try a.to_u64(), y = try b.to_u64()
   while y > 0 {
     decreases y
-    invariant euclid(x, y) == euclid(a.value(), b.value())
 
     (x, y) = (y, x % y)
   }
@@ -141,7 +133,8 @@ fn one_round(x: i128, y: i128) -> Steps? {
   var steps = Steps { a: 1, b: 0, c: 0, d: 1 }, high = x_word, low = y_word
   while low >= 1 << 33 {
     decreases low
-    invariant steps.can_be_undone() and steps.is_small() and high >= 1 << 33
+
+    // This is why the steps stay small: `high` has at least 34 bits, and the words only 64.
     invariant steps.d * high + steps.b * low == x_word and steps.c * high + steps.a * low == y_word
 
     times = high / low

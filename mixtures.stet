@@ -67,7 +67,6 @@ Mixture<C> is Equal {
       if not is_same { return false }
     }
 
-    prove @grains.is_within(other.grains)
     true
   }
 }

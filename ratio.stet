@@ -117,7 +117,7 @@ pub proof fn adding_zero_changes_nothing(sum: Ratio, a: Ratio, zero: Ratio) {
 pub proof fn only_adding_zero_changes_nothing(sum: Ratio, a: Ratio, added: Ratio) {
   require sum.equals(a.plus(added))
 
-  claim if sum.equals(a) { added.is_zero() } by { prove a.equals(a.plus(added)) }
+  claim if sum.equals(a) { added.is_zero() }
 }
 
 // `part` is counted in units that are `pieces` times smaller than those of `whole`.

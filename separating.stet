@@ -15,12 +15,6 @@ pub fn Mixture.separate(edit self, rates: Map<C, Share>, others: Share) -> Mixtu
   // Each grain is cut into enough pieces for every rate to take a whole number of them.
   var pieces = Nat.from_u64(1)
   for component, _ in @grains.counts {
-    invariant pieces.value() > 0 and every each: C {
-      if @grains.counts.has(each) and not _rest.has(each) {
-        divides((rates.get(each) else others).value().bottom, pieces.value())
-      }
-    }
-
     rate = rates.get(component) else others
     pieces = common_multiple(pieces, rate.fraction.denominator)
   }

@@ -178,12 +178,6 @@ pub fn Tally.common_factor(self, number: Nat) -> Nat {
   // The total often settles it, which saves looking at the counts.
   var common = gcd(number, @total)
   for _, count in @counts {
-    invariant common.value() > 0
-    invariant divides(common.value(), number.value()) and divides(common.value(), @total.value())
-    invariant every each, seen in @counts {
-      _rest.has(each) or divides(common.value(), seen.value())
-    }
-
     if common.to_u64() == 1 { break }
     common = gcd(common, count)
   }

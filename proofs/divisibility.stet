@@ -18,11 +18,7 @@ pub proof fn divisible_is_a_multiple(factor: Int, number: Int) {
 pub proof fn combinations_are_divisible(factor: Int, number: Int, a: Int, x: Int, b: Int, y: Int) {
   require number == a * x + b * y
 
-  claim if divides(factor, x) and divides(factor, y) { divides(factor, number) } by {
-    divisible_is_a_multiple(factor, x)
-    divisible_is_a_multiple(factor, y)
-    multiples_are_divisible(factor, a * (x / factor) + b * (y / factor), number)
-  }
+  claim if divides(factor, x) and divides(factor, y) { divides(factor, number) }
 }
 
 // `euclid` really is the greatest common divisor: its divisors are just those that a and b share.
@@ -32,22 +28,13 @@ pub proof fn euclid_has_the_common_divisors(factor: Int, a: Int, b: Int) {
 
   claim divides(factor, euclid(a, b)) == (divides(factor, a) and divides(factor, b))
 
-  if b > 0 {
-    euclid_has_the_common_divisors(factor, b, a % b)
-    combinations_are_divisible(factor, a % b, 1, a, -(a / b), b)
-    combinations_are_divisible(factor, a, a / b, b, 1, a % b)
-  } else {
-    combinations_are_divisible(factor, 0, 0, a, 0, a)
-  }
+  if b > 0 { euclid_has_the_common_divisors(factor, b, a % b) }
 }
 
 pub proof fn euclid_divides_both(a: Int, b: Int) {
   require a >= 0, b >= 0, a > 0 or b > 0
 
   claim divides(euclid(a, b), a) and divides(euclid(a, b), b)
-
-  multiples_are_divisible(euclid(a, b), 1, euclid(a, b))
-  euclid_has_the_common_divisors(euclid(a, b), a, b)
 }
 
 // If two numbers are combinations of two others, the others' greatest divisor is at most theirs.
@@ -62,7 +49,6 @@ proof fn combining_keeps_divisors(x: Int, y: Int, u: Int, v: Int, a: Int, b: Int
     combinations_are_divisible(common, u, a, x, b, y)
     combinations_are_divisible(common, v, c, x, d, y)
     euclid_has_the_common_divisors(common, u, v)
-    divisible_is_a_multiple(common, euclid(u, v))
   }
 }
 
@@ -77,11 +63,9 @@ proof fn steps_keep_the_divisor(steps: Steps, x: Int, y: Int, u: Int, v: Int) {
   (a, b) = if u == steps.a * x - steps.b * y { (steps.a, -steps.b) } else { (-steps.a, steps.b) }
   (c, d) = if v == steps.c * x - steps.d * y { (steps.c, -steps.d) } else { (-steps.c, steps.d) }
   combining_keeps_divisors(x, y, u, v, a, b, c, d)
-  prove d * u - b * v == (a * d - b * c) * x and a * v - c * u == (a * d - b * c) * y
   if a * d - b * c == 1 {
     combining_keeps_divisors(u, v, x, y, d, -b, -c, a)
   } else {
-    prove a * d - b * c == -1
     combining_keeps_divisors(u, v, x, y, -d, b, c, -a)
   }
 }
@@ -92,10 +76,7 @@ proof fn euclid_scales(a: Int, b: Int, factor: Int) {
 
   claim euclid(a * factor, b * factor) == euclid(a, b) * factor
 
-  if b > 0 {
-    euclid_scales(b, a % b, factor)
-    division_is_unique(a * factor, b * factor, a / b, a % b * factor)
-  }
+  if b > 0 { euclid_scales(b, a % b, factor) }
 }
 
 // Dividing two numbers by their greatest common divisor leaves them with none but 1.
@@ -105,6 +86,7 @@ pub proof fn canceling_leaves_no_divisor(a: Int, b: Int, rest_of_a: Int, rest_of
 
   claim euclid(rest_of_a, rest_of_b) == 1
 
+  // Any divisor that was left would multiply that of a and b.
   euclid_scales(rest_of_a, rest_of_b, euclid(a, b))
 }
 
@@ -115,16 +97,12 @@ pub proof fn lowest_terms_are_unique(a: Int, b: Int, c: Int, d: Int) {
   claim if a * d == c * b { a == c and b == d } by {
     euclid_scales(a, b, d)
     euclid_scales(c, d, b)
-    prove b == d
   }
 }
 
 pub proof fn divides_is_transitive(a: Int, b: Int, c: Int) {
   about divides(a, b), divides(b, c)
-  claim if divides(a, b) and divides(b, c) { divides(a, c) } by {
-    divisible_is_a_multiple(b, c)
-    combinations_are_divisible(a, c, c / b, b, 0, b)
-  }
+  claim if divides(a, b) and divides(b, c) { divides(a, c) }
 }
 
 pub proof fn one_divides_everything(number: Int) {

@@ -10,12 +10,14 @@
 3. A portion has the same shares as the mixture that it came from, and a separation recovers each component at exactly its rate.
 4. If I pour in the suggested addition, I get exactly the share that I asked for.
 5. If my mixture has a share to adjust, a target is refused only if no addition reaches it, and the range that I'm told is exactly what can be reached.
-6. A call that's refused changes nothing.
+6. A call that's refused changes nothing, and the masses, target and range in the refusal are true.
+7. `masses` and `shares` show all that's there, and `==` is true just when every mass is the same.
+8. No call panics on valid input.
 
 ## Other rules
 - A component that's listed twice in `Mixture.of` has its masses added up.
 - A component with no mass is the same as one that was never there, and isn't listed.
-- Components are listed in the order that they were added. `==` ignores that order.
+- Components are listed in the order that they were added, and one that was removed entirely counts as new if it comes back. `==` ignores that order.
 - A component that's left out has a share of 0%. If everything is left out, `share_of` is none and `shares` is empty.
 - A target that's met already gets an empty addition.
 - The addition for a target with components left out still contains those components, in the additive's proportions.

@@ -61,16 +61,29 @@ A `Mass` is a `Fraction`, which is 0 or more, in any unit that you keep to. A `S
 
 Both print exactly, and have `==` and `compare`. A Fraction has `add`, `checked_sub`, `mul` and `checked_div`, and a share's `fraction` is one.
 
-Exact numbers get longer as calls build on each other. Each call on a mixture of 200,000 components takes about a tenth of a second at most, and so do 1,000 rounds of pouring and separating (test/large.stet). But `take_mass` and targets divide by a mixture's own masses, which can double the numbers' length each time. A loop that fed, separated and then weighed from one tank took 5 ms for its 10th round, and 10 s for its 16th. For a long simulation, use `take_share`, or start again from rounded masses now and then.
+Exact numbers get longer as calls build on each other. Each call on a mixture of 200,000 components takes about 0.2 s at most, and so do 1,000 rounds of pouring and separating (test/large.stet). But `take_mass` and targets divide by a mixture's own masses, which can double the numbers' length each time. A loop that fed, separated and then weighed from one tank took 5 ms for its 10th round, and 10 s for its 16th. For a long simulation, use `take_share`, or start again from rounded masses now and then.
 
 ## What's proved
 - Pouring and blending add each component's mass exactly. A portion or a separation, and what it leaves, add up to what was there. A mixture's total is the sum of its components, and no mass is negative.
 - A portion has the share or the mass that was asked for, and the proportions of its mixture. A separation recovers each component at its rate.
-- `take_mass` fails exactly when there's too little, and a failed `take_mass` or `dilute` changes nothing.
+- `take_mass` fails exactly when there's too little, and then reports the mass that was wanted and the mass that there is. A failed `take_mass` or `dilute` changes nothing.
 - Pouring in a suggested addition, or diluting, gives exactly the target. An addition is a multiple of the additive, and with `:on_hand` is no more than there is. Diluting adds only the solvent, in the mass that it returns.
-- If a mixture has a share to adjust, a target is refused exactly when no amount of the additive gives it. The range from `reach`, or in a refusal from `addition_for`, has exactly the shares that some amount gives.
+- `addition_for` and `dilute` fail with `NoShare` exactly when there's no share to adjust. Otherwise they refuse a target exactly when no amount of the additive or solvent gives it, and the refusal has that target. Its range, like the one from `reach`, starts at the mixture's own share and has exactly the shares that some amount gives.
+- `masses` lists each component that's present once, with its exact mass. `shares` lists the same ones in the same order, apart from those that are left out, each with its exact share.
+- Two mixtures are `==` exactly when each component has the same mass in both. Fractions and shares are always in lowest terms, and are `==` exactly when their values are equal.
 - `Mixture.of`, `mass_of`, `total`, `share_of` and the arithmetic on fractions are exact.
+- No public call panics, apart from `Fraction(…)` or `Share(…)` on Ints that are out of range. That includes reading any text as a number, and printing.
 
-Each call is proved for the component types that this folder uses it with, which are Int, Text or a variant. The proofs cover calls that return, and don't show that a call never panics. The standard greatest common divisor isn't proved, so each division by one is checked at run time to leave no remainder.
+### Where the proofs stop
+- They rely on the claims of `big` and of Stet's standard library.
+- They don't cover running out of memory or time, or of stack in `big`, which multiplies and divides long numbers by halving them recursively.
+- Each call is proved for the component types that this folder uses it with, which are Int, Text or a variant. To rely on a claim for your own type, put a claim on your function that makes the call, as test/imported.sh does.
 
-`masses`, `shares`, `==`, and reading, printing and rounding numbers are only tested. tests/model.tests compares the package with a plain model, on generated steps and on every small pair of mixtures.
+### What's only tested
+- That the order of `masses` is the order in which the components were added.
+- That a target that's met already gets an empty addition.
+- What reading, printing and rounding give, for numbers, mixtures, ranges and refusals.
+- Speed, and that the numbers don't grow when a portion or a separation is poured back.
+- That a program which imports the package still proves. test/examples.sh tries the example above and the demo, and compares what the example prints with its comments.
+
+tests/model.tests compares the package with a plain model, on generated steps and on every small pair of mixtures.

@@ -191,6 +191,12 @@ test "a mixture with nothing in view has no share to adjust" {
   expect "{NoShare {}}" == "there's nothing in the mixture to have a share of"
 }
 
+test "a mixture with nothing in view is told the one share that it can reach" {
+  syrup = mix([(:water, "5"), (:sugar, "5")])
+  refusal = "{mix([]).addition_for(:sugar, "30%", syrup)}" catch problem { "{problem}" }
+  expect refusal == "there's nothing in the mixture to have a share of, so any addition gives 50%"
+}
+
 test "diluting adds just the solvent, and says how much" {
   var brine = mix([(:water, "7"), (:salt, "2"), (:sugar, "1")])
   expect brine.dilute(:salt, "3%", solvent: :water) == "170/3"

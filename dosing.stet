@@ -47,7 +47,7 @@ pub Reach is Shown {
 }
 
 // A quotient such as 21/22534 is hard to picture, so it gets a percentage too.
-fn readable(bound: Share) -> Text {
+pub fn readable(bound: Share) -> Text {
   exact = "{bound}"
   if exact.ends_with("%") { exact } else { "{exact} (about {bound.to_percent(2)})" }
 }

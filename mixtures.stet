@@ -12,7 +12,7 @@ part proofs/pouring_in
 
 import big { Nat }
 import ./divisors { common_multiple, divide_exactly, divides }
-import ./dosing { Concentration, Dosing }
+import ./dosing { Concentration, Dosing, readable }
 import ./fraction { in_lowest_terms }
 import ./ratio
 import ./share

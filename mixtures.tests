@@ -185,16 +185,23 @@ test "an addition can be limited to what's on hand" {
 
 test "a mixture with nothing in view has no share to adjust" {
   syrup = mix([(:water, "5"), (:sugar, "5")])
-  expect mix([]).addition_for(:sugar, "50%", syrup) fails NoShare {}
-  expect mix([(:water, "1")]).addition_for(:sugar, "50%", syrup, [:water]) fails NoShare {}
+  expect mix([]).addition_for(:sugar, "50%", syrup) fails NoShare(refusal)
+    and refusal.reachable == "50%"
+  expect mix([(:water, "1")]).addition_for(:sugar, "50%", syrup, [:water]) fails NoShare(refusal)
+    and refusal.reachable == "100%"
   expect mix([]).reach(:sugar, syrup) is none
-  expect "{NoShare {}}" == "there's nothing in the mixture to have a share of"
 }
 
 test "a mixture with nothing in view is told the one share that it can reach" {
   syrup = mix([(:water, "5"), (:sugar, "5")])
   refusal = "{mix([]).addition_for(:sugar, "30%", syrup)}" catch problem { "{problem}" }
   expect refusal == "there's nothing in the mixture to have a share of, so any addition gives 50%"
+}
+
+test "no share can be reached if the additive has nothing in view either" {
+  water = mix([(:water, "1")])
+  expect water.addition_for(:sugar, "0%", water, [:water]) fails NoShare(refusal)
+    and "{refusal}" == "there's nothing in the mixture or the additive to have a share of"
 }
 
 test "diluting adds just the solvent, and says how much" {
@@ -226,7 +233,8 @@ test "diluting can't bring in a component that's absent, or start from nothing" 
   reach = Reach { current: "0%", limit: "0%", includes_limit: true }
   expect water.dilute(:salt, "1%", solvent: :water) fails Unreachable(refusal)
     and refusal == Unreachable { target: "1%", reach }
-  expect nothing.dilute(:salt, "0%", solvent: :water) fails NoShare {}
+  expect nothing.dilute(:salt, "0%", solvent: :water) fails NoShare(refusal)
+    and refusal.reachable == "0%"
 }
 
 test "the solvent's own share can be the target" {

@@ -14,14 +14,21 @@ pub Unreachable is Shown {
 }
 
 // The mixture is empty, or all of it was left out. Every amount of an additive would then give the
-// same share, so there's no amount to suggest.
-pub data NoShare {}
+// same share, so there's no amount to suggest. `reachable` is that share, or none if the additive
+// is empty or all left out too.
+pub data NoShare { reachable: Share? }
+
+pub spec fn NoShare.contains(self, target: Ratio) -> Bool {
+  @reachable is some(only) and only.value().equals(target)
+}
 
 pub NoShare is Shown {
   fn text(self) -> Text {
-    claim never panics
+    claim never panics except ["deep recursion"]
 
-    "there's nothing in the mixture to have a share of"
+    only =
+      @reachable else return "there's nothing in the mixture or the additive to have a share of"
+    "there's nothing in the mixture to have a share of, so any addition gives {readable(only)}"
   }
 }
 
@@ -37,7 +44,7 @@ pub spec fn Mixture.reaches_with(
   part = @mass_in_view(component, leaving_out)
     .plus(additive.mass_in_view(component, leaving_out).times(multiple))
   whole = @total_in_view(leaving_out).plus(additive.total_in_view(leaving_out).times(multiple))
-  part.equals(whole.times(target))
+  whole.top > 0 and part.equals(whole.times(target))
 }
 
 // Whether any amount of the additive that the supply allows would give the share `target`.
@@ -110,7 +117,13 @@ pub fn Mixture.addition_for(
     refusal.target == target and @has_reach(refusal.reach, component, additive, leaving_out, supply)
   }
 
-  problem = @dosing(component, additive, leaving_out, supply) else fail NoShare {}
+  claim if fails NoShare(refusal) {
+    every other: Ratio {
+      refusal.contains(other) == @can_reach(component, other, additive, leaving_out, supply)
+    }
+  }
+
+  problem = @dosing(component, additive, leaving_out, supply) else fail NoShare { reachable: none }
   multiple = problem.multiple_for(target) else fail Unreachable { target, reach: problem.reach() }
   addition = additive.scaled(multiple)
   proof ratio.a_part_fits_in_the_whole(
@@ -167,6 +180,12 @@ pub fn Mixture.dilute(edit self, component: C, target: Share, solvent: C) -> Mas
       and @has_reach(refusal.reach, component, one_unit_of(solvent), [], :unlimited)
   }
 
+  claim if fails NoShare(refusal) {
+    every other: Ratio {
+      refusal.contains(other) == @can_reach(component, other, one_unit_of(solvent), [], :unlimited)
+    }
+  }
+
   claim if fails { identical(self, old self) }
   claim if succeeds { @has_share(component, target.value(), []) }
   claim if succeeds {
@@ -210,7 +229,7 @@ fn Mixture.dosing(
   claim (result is not none) == (@total_in_view(leaving_out).top > 0)
   claim if result is some(problem) {
     problem.supply == supply and every multiple: Ratio {
-      every target: Ratio {
+      multiple.top < 0 or every target: Ratio {
         problem.gives(multiple, target)
           == @reaches_with(multiple, component, target, additive, leaving_out)
       }
@@ -238,8 +257,9 @@ fn Mixture.dosing(
 
   prove every multiple: Ratio {
     every target: Ratio {
-      problem.gives(multiple, target)
-        == @reaches_with(multiple, component, target, additive, leaving_out)
+      multiple.top < 0
+        or problem.gives(multiple, target)
+          == @reaches_with(multiple, component, target, additive, leaving_out)
     }
   } by {
     part = @mass_in_view(component, leaving_out)

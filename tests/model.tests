@@ -106,6 +106,14 @@ fn Model.check_reach(
     == (@multiple_for(part, limit, additive, leaving_out, supply) is not none)
 }
 
+// Checks that there's no share to adjust, and that the refusal has the one that pouring gives.
+fn Model.check_no_share(self, refusal: NoShare, part: Part, additive: Model, leaving_out: [Part]) {
+  var with_some = copy self
+  with_some.add(additive, number(1, 3))
+  expect @total(leaving_out).sign() == 0
+  expect refusal.reachable.map(only => exact(only.fraction)) == with_some.share(part, leaving_out)
+}
+
 // A mixture beside its model.
 data Vessel { real: Mixture<Part> = Mixture.new(), model: Model = Model {} }
 
@@ -168,7 +176,10 @@ fn Vessel.adjust(
     expect expected is none
     match problem {
       Unreachable(refusal) => expect refusal.target == target and reach == refusal.reach
-      NoShare(_) => expect reach is none
+      NoShare(refusal) => {
+        expect reach is none
+        @model.check_no_share(refusal, part, additive.model, leaving_out)
+      }
     }
 
     return
@@ -189,7 +200,7 @@ fn Vessel.dilute(edit self, part: Part, twelfths: Int, solvent: Part) {
         expect refusal.target == target
         @model.check_reach(refusal.reach, part, pure(solvent), [], :unlimited)
       }
-      NoShare(_) => expect @model.total().sign() == 0
+      NoShare(refusal) => @model.check_no_share(refusal, part, pure(solvent), [])
     }
 
     return

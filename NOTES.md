@@ -2,14 +2,14 @@
 
 ## Open questions
 - Does an addition have to come out of the additive that's passed in? SPEC.md doesn't say. By default it needn't, so the range stops just short of the additive's own share. `supply: :on_hand` gives the other reading.
-- What should a target do for a mixture that's empty, or all left out? Every amount of the additive gives the same share, so there's no amount to suggest. It fails with `NoShare`, which has no range, even if the target is the additive's own share.
+- Should a mixture that's empty, or all left out, accept the additive's own share as a target? Every amount of the additive gives the same share, so there's no amount to suggest. It fails with `NoShare`, which has that share, even if it's the target. The alternative is to suggest the whole additive then.
 
 ## Rules that must always hold
 1. Nothing is gained or lost. However I pour, portion or separate, each component's masses add up to exactly what they did before.
 2. No mass is ever negative, and I can't take more than there is.
 3. A portion has the same shares as the mixture that it came from, and a separation recovers each component at exactly its rate.
 4. If I pour in the suggested addition, I get exactly the share that I asked for.
-5. If my mixture has a share to adjust, a target is refused only if no addition reaches it, and the range that I'm told is exactly what can be reached.
+5. If my mixture has a share to adjust, a target is refused only if no addition reaches it. Whenever a target is refused, I'm told exactly what can be reached.
 6. A call that's refused changes nothing, and the masses, target and range in the refusal are true.
 7. `masses` and `shares` show all that's there, and `==` is true just when every mass is the same.
 8. No call panics on valid input.

@@ -45,7 +45,7 @@ demo/main.stet is a longer example, which `stet run demo/main.stet` builds and r
 
 `leaving_out` and `supply` are optional. An additive counts as a recipe that you can have any amount of, unless you pass `supply: :on_hand`.
 
-A target that can't be reached fails with `Unreachable`. Its `reach` runs from the `current` share to a `limit`, which may be higher or lower, and `includes_limit` says whether the limit itself can be reached. A mixture that's empty, or all left out, has no share to adjust, and fails with `NoShare`.
+A target that can't be reached fails with `Unreachable`. Its `reach` runs from the `current` share to a `limit`, which may be higher or lower, and `includes_limit` says whether the limit itself can be reached. A mixture that's empty, or all left out, has no share to adjust, and fails with `NoShare`. Any amount of the additive would give it the additive's own share, which is the refusal's `reachable`. That's none if the additive is empty or all left out too.
 
 Mixtures are values, so `pour` doesn't empty its argument. To move material, pour in what you take, as the example does.
 
@@ -68,7 +68,7 @@ Exact numbers get longer as calls build on each other. Each call on a mixture of
 - A portion has the share or the mass that was asked for, and the proportions of its mixture. A separation recovers each component at its rate.
 - `take_mass` fails exactly when there's too little, and then reports the mass that was wanted and the mass that there is. A failed `take_mass` or `dilute` changes nothing.
 - Pouring in a suggested addition, or diluting, gives exactly the target. An addition is a multiple of the additive, and with `:on_hand` is no more than there is. Diluting adds only the solvent, in the mass that it returns.
-- `addition_for` and `dilute` fail with `NoShare` exactly when there's no share to adjust. Otherwise they refuse a target exactly when no amount of the additive or solvent gives it, and the refusal has that target. Its range, like the one from `reach`, starts at the mixture's own share and has exactly the shares that some amount gives.
+- `addition_for` and `dilute` fail with `NoShare` exactly when there's no share to adjust, and its `reachable` is exactly what some amount gives. Otherwise they refuse a target exactly when no amount of the additive or solvent gives it, and the refusal has that target. Its range, like the one from `reach`, starts at the mixture's own share and has exactly the shares that some amount gives.
 - `masses` lists each component that's present once, with its exact mass. `shares` lists the same ones in the same order, apart from those that are left out, each with its exact share.
 - Two mixtures are `==` exactly when each component has the same mass in both. Fractions and shares are always in lowest terms, and are `==` exactly when their values are equal.
 - `Mixture.of`, `mass_of`, `total`, `share_of` and the arithmetic on fractions are exact.

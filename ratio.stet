@@ -152,3 +152,29 @@ pub proof fn finer_units_keep_the_share(
 
   same_bottom_cancels(part, whole, share)
 }
+
+// Some multiple of a part and of its whole, each added to nothing, still have the same share.
+pub proof fn adding_to_nothing_keeps_the_share(
+  no_part: Ratio,
+  no_whole: Ratio,
+  part: Ratio,
+  whole: Ratio,
+  multiple: Ratio,
+  share: Ratio,
+) {
+  require no_part.is_zero(), no_whole.is_zero()
+
+  spec new_part = no_part.plus(part.times(multiple))
+  spec new_whole = no_whole.plus(whole.times(multiple))
+  claim if multiple.top >= 0 { (new_whole.top > 0) == (multiple.top > 0 and whole.top > 0) }
+  claim if multiple.top > 0 {
+    new_part.equals(new_whole.times(share)) == part.equals(whole.times(share))
+  } by {
+    common = multiple.top * multiple.bottom * no_part.bottom * no_whole.bottom
+    (left, right) = (part.top * whole.bottom * share.bottom, whole.top * share.top * part.bottom)
+    prove new_part.top * new_whole.times(share).bottom == left * common
+    prove new_whole.times(share).top * new_part.bottom == right * common
+    prove common > 0
+    prove (left * common == right * common) == (left == right)
+  }
+}

@@ -123,7 +123,17 @@ pub fn Mixture.addition_for(
     }
   }
 
-  problem = @dosing(component, additive, leaving_out, supply) else fail NoShare { reachable: none }
+  problem = @dosing(component, additive, leaving_out, supply) else {
+    prove every other: Ratio {
+      @can_reach(component, other, additive, leaving_out, supply)
+        == additive.has_share(component, other, leaving_out)
+    } by {
+      @reaches_only_the_additives_share(component, other, additive, leaving_out, supply)
+    }
+
+    fail NoShare { reachable: additive.share_of(component, leaving_out) }
+  }
+
   multiple = problem.multiple_for(target) else fail Unreachable { target, reach: problem.reach() }
   addition = additive.scaled(multiple)
   proof ratio.a_part_fits_in_the_whole(

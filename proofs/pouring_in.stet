@@ -49,6 +49,44 @@ pub proof fn Mixture.pouring_agrees(
   )
 }
 
+// With nothing in view to mix with, an additive gives its own share and no other.
+proof fn Mixture.reaches_only_the_additives_share(
+  self,
+  component: C,
+  target: Ratio,
+  additive: Mixture<C>,
+  leaving_out: [C],
+  supply: Supply,
+) {
+  require @total_in_view(leaving_out).top <= 0
+
+  claim @can_reach(component, target, additive, leaving_out, supply)
+    == additive.has_share(component, target, leaving_out)
+
+  @grains.total_covers(leaving_out)
+  @grains.total_covers(leaving_out + [component])
+  prove @mass_in_view(component, leaving_out).is_zero()
+  prove every multiple: Ratio {
+    multiple.top < 0
+      or @reaches_with(multiple, component, target, additive, leaving_out)
+        == (multiple.top > 0 and additive.has_share(component, target, leaving_out))
+  } by {
+    ratio.adding_to_nothing_keeps_the_share(
+      @mass_in_view(component, leaving_out),
+      @total_in_view(leaving_out),
+      additive.mass_in_view(component, leaving_out),
+      additive.total_in_view(leaving_out),
+      multiple,
+      target,
+    )
+  }
+
+  all = Ratio { top: 1, bottom: 1 }
+  prove supply.allows(all)
+    and @reaches_with(all, component, target, additive, leaving_out)
+      == additive.has_share(component, target, leaving_out)
+}
+
 proof fn views_add_up<C: Key + Copy + Owned>(
   sum: Mixture<C>,
   a: Mixture<C>,

@@ -1,3 +1,5 @@
+import json
+
 type Part = water | sugar | salt | fat
 
 fn mix(masses: [(Part, Mass)]) -> Mixture<Part> { Mixture.of(masses) }
@@ -263,4 +265,11 @@ test "separating and pouring back doesn't make the numbers grow" {
   }
 
   expect jug == mix([(:water, "9"), (:sugar, "1")]) and jug.scale.to_u64() == 21
+}
+
+test "a tank that was drawn from 1,700 times can be saved as JSON" {
+  var tank = Mixture<Text>.of([("water", "9"), ("sugar", "1")])
+  for _ in 0..1700 { _ = tank.take_share("12.5%") }
+  saved = json.encode(tank.masses())
+  expect Mixture.of(json.decode<List<(Text, Mass)>>(saved)) == tank
 }

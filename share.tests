@@ -22,6 +22,25 @@ test "what's written reads back" (part: u16, rest: u16) {
   expect json.decode<Share>(json.encode(share)) == share
 }
 
+// These powers have nearly 5,000 digits. A denominator that's made of them has a finite decimal,
+// which can be over three times as long.
+type Twos = Int where 0 <= it <= 16_600
+type Fives = Int where 0 <= it <= 7_100
+
+test "a share or a fraction reads back if its two numbers are short enough" (
+  top: u32,
+  twos: Twos,
+  fives: Fives,
+) {
+  (one, five) = (Nat.from_u64(1), Nat.from_u64(5))
+  bottom = each(one.shl(twos), five.pow(fives), five.pow(fives / 2).shl(twos / 2))
+    .mul(Nat.from_u64(each(1, 3)))
+  small = fraction.in_lowest_terms(Nat.from_u64(top), bottom)
+  number = each(small, Fraction(1).checked_sub(small) else small, small.add(Fraction(1)))
+  expect Fraction.read("{number}") == number
+  if Share.from_fraction(number) is some(share) { expect Share.read("{share}") == share }
+}
+
 expect Share(1, 3).compare(Share(1, 2)) < 0 and Share(2, 4).compare("50%") == 0
 expect Share(1, 3).complement() == "2/3" and Share(1, 1).complement() == "0%"
 

@@ -3,6 +3,7 @@
 ## Open questions
 - Does an addition have to come out of the additive that's passed in? SPEC.md doesn't say. By default it needn't, so the range stops just short of the additive's own share. `supply: :on_hand` gives the other reading.
 - Should a mixture that's empty, or all left out, accept the additive's own share as a target? Every amount of the additive gives the same share, so there's no amount to suggest. It fails with `NoShare`, which has that share, even if it's the target. The alternative is to suggest the whole additive then.
+- Should JSON load a mass of any length? It takes 5,000 digits in a row, which is the standard limit for text from outside, so a longer mass is saved without an error and then doesn't load. Without the limit, a huge number in a request could keep a server busy. Bytes have no limit.
 
 ## Rules that must always hold
 1. Nothing is gained or lost. However I pour, portion or separate, each component's masses add up to exactly what they did before.
@@ -13,6 +14,7 @@
 6. A call that's refused changes nothing, and the masses, target and range in the refusal are true.
 7. `masses` and `shares` show all that's there, and `==` is true just when every mass is the same.
 8. No call panics on valid input.
+9. A number that I save as bytes loads again. So does one that I save as text, if its numerator and denominator have at most 5,000 digits each.
 
 ## Other rules
 - A component that's listed twice in `Mixture.of` has its masses added up.
@@ -22,5 +24,6 @@
 - A target that's met already gets an empty addition.
 - The addition for a target with components left out still contains those components, in the additive's proportions.
 - `dilute` raises the share if the solvent is the component itself.
-- A number's text has no sign, spaces, exponent or separators, and a digit on each side of its point. Each run of digits can have up to 5,000, which is the standard limit for text from outside, so a longer number prints but doesn't read back. Saving as bytes has no such limit.
+- A number's text has no sign, spaces, exponent or separators, and a digit on each side of its point.
+- A number prints as a quotient if its decimal or percentage would have over 5,000 places.
 - Rounding for display takes a half upward, unless the caller chooses another mode.

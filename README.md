@@ -33,7 +33,7 @@ demo/main.stet is a longer example, which `stet run demo/main.stet` builds and r
 | Call | What it does |
 |-|-|
 | `Mixture.of(masses)`, `Mixture.new()` | Makes a mixture from `(component, mass)` pairs, or an empty one. |
-| `mass_of(component)`, `masses()`, `total()`, `is_empty()` | Reads the masses. To save a mixture, save its `masses()`. |
+| `mass_of(component)`, `masses()`, `total()`, `is_empty()` | Reads the masses. To save a mixture, save its `masses()` as bytes. |
 | `share_of(component, leaving_out)`, `shares(leaving_out)` | Reads the shares, as if the components in `leaving_out` weren't there. |
 | `pour(other)`, `Mixture.blend(mixtures)` | Adds one mixture to this one, or combines several into a new one. |
 | `take_share(share)`, `take_mass(mass)` | Removes a portion and returns it. `take_mass` fails with `NotEnough`. |
@@ -60,6 +60,8 @@ A `Mass` is a `Fraction`, which is 0 or more, in any unit that you keep to. A `S
 | Rounded, for showing | `to_fixed(places)`, `to_float()` | `to_percent(places)` |
 
 Both print exactly, and have `==` and `compare`. A Fraction has `add`, `checked_sub`, `mul` and `checked_div`, and a share's `fraction` is one.
+
+`read` takes at most 5,000 digits in a row, and so do JSON and other text formats. So a number reads back from text if its numerator and denominator are no longer than that, and a longer one may be written but then refused. About 2,500 draws of 1% from one tank get there. `bytes.encode` and `read_saved` have no limit.
 
 Exact numbers get longer as calls build on each other. Each call on a mixture of 200,000 components takes about 0.2 s at most, and so do 1,000 rounds of pouring and separating (test/large.stet). But `take_mass` and targets divide by a mixture's own masses, which can double the numbers' length each time. A loop that fed, separated and then weighed from one tank took 5 ms for its 10th round, and 10 s for its 16th. For a long simulation, use `take_share`, or start again from rounded masses now and then.
 

@@ -56,6 +56,16 @@ test "each run of digits can have 5,000, and no more" {
   expect Fraction.read(before + "7".repeat(5001) + after) is none
 }
 
+test "a decimal prints with up to 5,000 places, and then a quotient takes its place" {
+  longest = in_lowest_terms(Nat.from_u64(1), Nat.from_u64(1).shl(5000))
+  expect "{longest}".size == 5002 and "{longest.mul("0.5")}" == "1/{Nat.from_u64(1).shl(5001)}"
+}
+
+test "the error for a number that's too long names the limit" {
+  expect json.decode<Fraction>(json.encode("7".repeat(5001))) fails json.Error(problem)
+    and problem.reason.ends_with("at most 5,000 digits in a row")
+}
+
 test "a literal is a fraction" {
   mass: Fraction = "12.5"
   expect mass.add("1/3") == Fraction(77, 6)

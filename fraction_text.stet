@@ -2,16 +2,16 @@
 
 part of fraction
 
-// A fraction prints as a decimal if it has a finite one, as in "12.5", and otherwise as "1/3".
-// `read` accepts both forms, with up to 5,000 digits in each run of digits. Formats such as JSON
-// use the same text.
+// A fraction prints as a decimal, as in "12.5", if it has one of up to 5,000 places, and otherwise
+// as "1/3". `read` accepts both forms, with up to 5,000 digits in each run of digits. Formats such
+// as JSON use the same text.
 pub Fraction is Shown, FromText {
-  misfit = "must be a number such as 12, 0.75 or 1/3"
+  misfit = "must be a number such as 12, 0.75 or 1/3, with at most 5,000 digits in a row"
 
   fn text(self) -> Text {
     claim never panics except ["deep recursion"]
 
-    @finite_decimal() else "{@numerator}/{@denominator}"
+    short_decimal(self) else "{@numerator}/{@denominator}"
   }
 
   fn read(text: Str) -> Fraction? {
@@ -68,6 +68,14 @@ pub fn Fraction.finite_decimal(self) -> Text? {
   digits = @to_fixed(places)
   last = digits.bytes.find_last_where(digit => digit != '0') else panic("there's a point")
   Text(digits[..=last].trim_suffix("."))
+}
+
+// Returns the number's decimal, unless it has more places than `read` accepts. The quotient may
+// still fit then, since 1/2^n has n places but under a third as many digits.
+pub fn short_decimal(number: Fraction) -> Text? {
+  digits = try number.finite_decimal()
+  (_, places) = digits.cut('.')
+  if places is some(run) and run.size > big.max_decimal_digits { none } else { digits }
 }
 
 pub fn parse(text: Str, max_digits: Size) -> Fraction? {

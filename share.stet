@@ -78,15 +78,17 @@ pub fn Share.to_percent(self, places: Size, rounding: Round = :half_up) -> Text 
   "{@percentage().to_fixed(places, rounding)}%"
 }
 
-// A share prints as a percentage if that's exact, as in "12.5%", and otherwise as "1/3". `read`
-// accepts a fraction's text, with or without a % after it, so "0.5" is the same as "50%".
+// A share prints as a percentage, as in "12.5%", if up to 5,000 places give it exactly, and
+// otherwise as "1/3". `read` accepts a fraction's text, with or without a % after it, so "0.5" is
+// the same as "50%".
 pub Share is Shown, FromText {
-  misfit = "must be a share from 0 to 1, such as 12.5%, 0.125 or 1/8"
+  misfit =
+    "must be a share from 0 to 1, such as 12.5%, 0.125 or 1/8, with at most 5,000 digits in a row"
 
   fn text(self) -> Text {
     claim never panics except ["deep recursion"]
 
-    if @percentage().finite_decimal() is some(digits) { "{digits}%" } else { "{@fraction}" }
+    if fraction.short_decimal(@percentage()) is some(digits) { "{digits}%" } else { "{@fraction}" }
   }
 
   fn read(text: Str) -> Share? {

@@ -8,6 +8,7 @@ fn main() {
   many_components()
   many_pours()
   many_denominators()
+  many_doses()
   long_chain()
 }
 
@@ -46,6 +47,16 @@ fn many_pours() {
 fn many_denominators() {
   masses: List<(Int, Mass)> = List.filled_by(3000, i => (i, Fraction(1, i + 1)))
   confirm(timed("3,000 denominators", () => Mixture.of(masses).masses()) == masses)
+}
+
+// Each dose has a denominator of its own.
+fn many_doses() {
+  tank = Mixture<Int>.of(List.filled_by(component_count, i => (i, Fraction(1))))
+  doses = List.filled_by(2000, i => Mixture<Int>.of([(i, Fraction(1, i + 1))]))
+  start = Clock.monotonic()
+  blend = timed("a tank and 2,000 doses", () => Mixture.blend([tank] + doses))
+  confirm(Clock.monotonic() - start < 5s)
+  confirm(blend.mass_of(2) == "4/3" and blend.mass_of(component_count - 1) == "1")
 }
 
 // A tank is topped up and filtered, and the numbers get longer in every round.

@@ -1,8 +1,11 @@
-// Runs each call on far more data than a recipe has, checks the answers and prints the times.
+// Runs each call on far more data than a recipe has, and checks the answers and the times.
 
 import mixtures { Fraction, Mass, Mixture, Share }
 
 const component_count = 200_000
+
+// No call here should take more than about 0.2 s. The rest allows for a slow or busy machine.
+const time_limit = 5s
 
 fn main() {
   many_components()
@@ -18,6 +21,11 @@ fn many_components() {
   rates = Map.of(masses, ((i, _)) => (i, Share(i % 101, 100)))
   hidden = List.filled_by(component_count / 2, i => 2 * i)
   var tank = copy start
+  confirm(timed("masses", () => start.masses()) == masses)
+  confirm(timed("==", () => tank == start))
+  half = timed("scaled", () => start.scaled("0.5"))
+  tank.pour(start)
+  confirm(timed("take_share", () => tank.take_share("50%")) == Mixture.blend([half, half]))
   portion = timed("take_mass", () => tank.take_mass("1000/7"))
   recovered = timed("separate", () => tank.separate(rates, others: "0%"))
   confirm(timed("blend", () => Mixture.blend([portion, recovered, tank])) == start)
@@ -49,14 +57,20 @@ fn many_denominators() {
   confirm(timed("3,000 denominators", () => Mixture.of(masses).masses()) == masses)
 }
 
-// Each dose has a denominator of its own.
+// Each call that takes many numbers meets a large tank and 2,000 denominators, in either order.
 fn many_doses() {
-  tank = Mixture<Int>.of(List.filled_by(component_count, i => (i, Fraction(1))))
-  doses = List.filled_by(2000, i => Mixture<Int>.of([(i, Fraction(1, i + 1))]))
-  start = Clock.monotonic()
-  blend = timed("a tank and 2,000 doses", () => Mixture.blend([tank] + doses))
-  confirm(Clock.monotonic() - start < 5s)
-  confirm(blend.mass_of(2) == "4/3" and blend.mass_of(component_count - 1) == "1")
+  masses: List<(Int, Mass)> = List.filled_by(component_count, i => (i, Fraction(1)))
+  dosed: List<(Int, Mass)> = List.filled_by(2000, i => (i, Fraction(1, i + 1)))
+  (tank, doses) = (Mixture.of(masses), dosed.map(dose => Mixture<Int>.of([dose])))
+  all = timed("of, with the doses last", () => Mixture.of(masses + dosed))
+  confirm(all.mass_of(2) == "4/3" and all.mass_of(component_count - 1) == "1")
+  confirm(timed("of, with the doses first", () => Mixture.of(dosed + masses)) == all)
+  confirm(timed("blend, with the doses last", () => Mixture.blend([tank] + doses)) == all)
+  confirm(timed("blend, with the doses first", () => Mixture.blend(doses + [tank])) == all)
+
+  rates = Map.of(dosed, ((i, _)) => (i, Share(1, i + 1)))
+  var rest = copy tank
+  confirm(timed("2,000 rates", () => rest.separate(rates, others: "0%")) == Mixture.of(dosed))
 }
 
 // A tank is topped up and filtered, and the numbers get longer in every round.
@@ -77,7 +91,9 @@ fn long_chain() {
 fn timed<R: Owned, E>(name: Str, work: fn() -> R fails E) -> R fails E {
   start = Clock.monotonic()
   answer = work()
-  Console.print("{name}: {(Clock.monotonic() - start).ms()} ms")
+  time = Clock.monotonic() - start
+  Console.print("{name}: {time.ms()} ms")
+  if time > time_limit { panic("too slow") }
   answer
 }
 

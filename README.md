@@ -63,7 +63,9 @@ Both print exactly, and have `==` and `compare`. A Fraction has `add`, `checked_
 
 `read` takes at most 5,000 digits in a row, and so do JSON and other text formats. So a number reads back from text if its numerator and denominator are no longer than that, and a longer one may be written but then refused. About 2,500 draws of 1% from one tank get there. `bytes.encode` and `read_saved` have no limit.
 
-Exact numbers get longer as calls build on each other. Each call on a mixture of 200,000 components takes about 0.2 s at most, and so do 1,000 rounds of pouring and separating (test/large.stet). But `take_mass` and targets divide by a mixture's own masses, which can double the numbers' length each time. A loop that fed, separated and then weighed from one tank took 5 ms for its 10th round, and 10 s for its 16th. For a long simulation, use `take_share`, or start again from rounded masses now and then.
+Exact numbers get longer as calls build on each other. While they're short, each call on a mixture of 200,000 components takes about 0.2 s at most, and so do 1,000 rounds of pouring and separating (test/large.stet). But `take_mass` and targets divide by a mixture's own masses, which can double the numbers' length each time. A loop that fed, separated and then weighed from one tank took 5 ms for its 10th round, and 10 s for its 16th. For a long simulation, use `take_share`, or start again from rounded masses now and then.
+
+A mixture keeps its masses over one denominator, so many different denominators make them all long. With masses of 1/1 to 1/16,000, `shares` took 10 s. Decimal masses don't have this cost. A `pour` that brings a new denominator visits every component, so `blend` is faster than a loop of them.
 
 ## What's proved
 - Pouring and blending add each component's mass exactly. A portion or a separation, and what it leaves, add up to what was there. A mixture's total is the sum of its components, and no mass is negative.

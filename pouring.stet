@@ -34,7 +34,11 @@ pub fn Mixture.blend(mixtures: [Mixture<C>]) -> Mixture<C> {
     result.mass(component).equals(combined_mass(mixtures, component))
   }
 
-  var blend = Mixture<C>.new()
+  // With the final scale from the start, no pour has to multiply all that was poured before it.
+  var scale = Nat.from_u64(1)
+  for mixture in mixtures { scale = common_multiple(scale, mixture.scale) }
+
+  var blend = Mixture { grains: Tally<C>.new(), scale }
   for done, mixture in mixtures {
     invariant every component: C {
       blend.mass(component).equals(combined_mass(mixtures[..done], component))

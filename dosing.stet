@@ -134,6 +134,10 @@ pub fn Dosing.multiple_for(self, target: Share) -> Fraction? {
     @supply.allows(multiple.value()) and @gives(multiple.value(), target.value())
   }
 
+  claim if @gives(Ratio { top: 0, bottom: 1 }, target.value()) {
+    result is some(multiple) and multiple.value().is_zero()
+  }
+
   proof reachable_by_canceling(self, target.value())
   base_surplus = @base.surplus_over(target)
   additive_surplus = @additive.surplus_over(target)

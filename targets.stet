@@ -109,6 +109,11 @@ pub fn Mixture.addition_for(
     }
   }
 
+  // Nothing is added if nothing is needed, even if the additive would leave the share as it is.
+  claim if @has_share(component, target.value(), leaving_out) {
+    succeeds and result.total_mass().is_zero()
+  }
+
   claim if succeeds and supply is :on_hand {
     not additive.total_mass().is_below(result.total_mass())
   }
@@ -198,6 +203,10 @@ pub fn Mixture.dilute(edit self, component: C, target: Share, solvent: C) -> Mas
 
   claim if fails { identical(self, old self) }
   claim if succeeds { @has_share(component, target.value(), []) }
+  claim if (old self).has_share(component, target.value(), []) {
+    succeeds and result.value().is_zero()
+  }
+
   claim if succeeds {
     @mass(solvent).equals((old self).mass(solvent).plus(result.value()))
   }

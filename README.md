@@ -72,7 +72,7 @@ A mixture keeps its masses over one denominator, so many different denominators 
 - A portion has the share or the mass that was asked for, and the proportions of its mixture. A separation recovers each component at its rate.
 - `take_mass` fails exactly when there's too little, and then reports the mass that was wanted and the mass that there is. A failed `take_mass` or `dilute` changes nothing.
 - Pouring in a suggested addition, or diluting, gives exactly the target. An addition is a multiple of the additive, and with `:on_hand` is no more than there is. Diluting adds only the solvent, in the mass that it returns. If the target is met already, both add nothing.
-- `addition_for` and `dilute` fail with `NoShare` exactly when there's no share to adjust, and its `reachable` is exactly what some amount gives. Otherwise they refuse a target exactly when no amount of the additive or solvent gives it, and the refusal has that target. Its range, like the one from `reach`, starts at the mixture's own share and has exactly the shares that some amount gives.
+- `addition_for` and `dilute` fail with `NoShare` exactly when there's no share to adjust, and its `reachable` is exactly what some amount gives. Otherwise they refuse a target exactly when no amount of the additive or solvent gives it, and the refusal has that target. Its range, like the one from `reach`, starts at the mixture's own share and has exactly the shares that some amount gives, and `includes_limit` is true just when its limit is one of them.
 - `masses` lists each component that's present once, with its exact mass. `shares` lists the same ones in the same order, apart from those that are left out, each with its exact share.
 - Two mixtures are `==` exactly when each component has the same mass in both. Fractions and shares are always in lowest terms, and are `==` exactly when their values are equal.
 - `Mixture.of`, `mass_of`, `total`, `share_of` and the arithmetic on fractions are exact.

@@ -102,6 +102,7 @@ pub spec fn Dosing.can_reach(self, target: Ratio) -> Bool {
 pub fn Dosing.reach(self) -> Reach {
   claim @gives(Ratio { top: 0, bottom: 1 }, result.current.value())
   claim every target: Ratio { result.contains(target) == @can_reach(target) }
+  claim result.includes_limit == result.contains(result.limit.value())
 
   furthest = if @supply is :unlimited and not @additive.whole.is_zero() {
     copy @additive

@@ -61,8 +61,8 @@ pub spec fn Mixture.can_reach(
   }
 }
 
-// Whether `reach` starts at this mixture's own share, and has exactly the shares that some amount
-// of the additive gives.
+// Whether `reach` starts at this mixture's own share, has exactly the shares that some amount of
+// the additive gives, and says whether its limit is one of them.
 pub spec fn Mixture.has_reach(
   self,
   reach: Reach,
@@ -71,9 +71,11 @@ pub spec fn Mixture.has_reach(
   leaving_out: [C],
   supply: Supply,
 ) -> Bool {
-  @has_share(component, reach.current.value(), leaving_out) and every target: Ratio {
-    reach.contains(target) == @can_reach(component, target, additive, leaving_out, supply)
-  }
+  @has_share(component, reach.current.value(), leaving_out)
+    and reach.includes_limit == reach.contains(reach.limit.value())
+    and every target: Ratio {
+      reach.contains(target) == @can_reach(component, target, additive, leaving_out, supply)
+    }
 }
 
 // Returns the amount of `additive` that brings `component` to the share `target`, ready to be

@@ -1,6 +1,6 @@
 #!/bin/sh
 # Adds this package to a new project, and proves a program whose own claims rest on the package's,
-# with a component type of its own.
+# with component types of its own.
 set -eu
 
 package=$PWD
@@ -35,7 +35,16 @@ fn label(can: Mixture<Pigment>) -> List<(Pigment, Share)> {
   can.shares()
 }
 
+// The prover searches differently for each component type. Here, true is active and false is inert.
+fn top_up(edit tank: Mixture<Bool>, delivery: Mixture<Bool>) {
+  claim tank.is_sum_of(old tank, delivery)
+
+  tank.pour(delivery)
+}
+
 fn main() {
+  var tank = Mixture<Bool>.new()
+  top_up(edit tank, Mixture.of([(true, "1")]))
   (white, blue) = (Pigment { name: "white", lot: 1 }, Pigment { name: "blue", lot: 7 })
   var paint = Mixture<Pigment>.of([(white, "9")])
   tint(edit paint, blue, "10%", Mixture.of([(blue, "1")]))

@@ -138,3 +138,27 @@ pub fn dilutes_to_the_target(
   proof reached.equals_by_value(target)
   reached == target
 }
+
+// A generic call is proved once for each component type, and the search goes differently for each.
+// This has the prover try every call with each kind of type that a user is likely to choose.
+
+data Lot { name: Text, number: Int }
+type Ingredient = water | dye(Text)
+type Phase = liquid | solid
+
+pub fn every_kind_of_component(share: Share) {
+  every_call(true, share)
+  every_call(Phase.solid, share)
+  every_call(Ingredient.water, share)
+  every_call(Lot { name: "clay", number: 1 }, share)
+}
+
+fn every_call<C: Key + Copy + Owned>(component: C, share: Share) {
+  var mixture = Mixture<C>.of([(component, share.fraction)])
+  mixture.pour(Mixture.blend([mixture.scaled(share.fraction)]))
+  _ = mixture.take_share(share) == mixture.take_mass(mixture.mass_of(component))
+  _ = mixture.separate(Map(), share).is_empty()
+  _ = (mixture.masses(), mixture.total(), mixture.shares(), mixture.share_of(component))
+  _ = (mixture.reach(component, mixture), mixture.addition_for(component, share, mixture))
+  _ = mixture.dilute(component, share, component)
+}

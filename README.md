@@ -81,7 +81,7 @@ A mixture keeps its masses over one denominator, so many different denominators 
 ### Where the proofs stop
 - They rely on the claims of `big` and of Stet's standard library.
 - They don't cover running out of memory or time, or of stack in `big`, which multiplies and divides long numbers by halving them recursively.
-- Each call is proved for the component types that this folder uses it with, which are Int, Text or a variant. To rely on a claim for your own type, put a claim on your function that makes the call, as test/imported.sh does.
+- Each call is proved for the component types that this folder uses it with, which are Int, Text, Bool, some variants and a record. To rely on a claim for your own type, put a claim on your function that makes the call, as test/imported.sh does.
 
 ### What's only tested
 - That the order of `masses` is the order in which the components were added.

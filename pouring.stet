@@ -22,9 +22,21 @@ pub fn Mixture.pour(edit self, other: Mixture<C>) {
 
   // This doesn't end with `reduce`, which may visit every component however little was poured.
   scale = common_multiple(@scale, other.scale)
-  @grains.multiply(divide_exactly(scale, @scale))
-  @grains.add_all(other.grains, divide_exactly(scale, other.scale))
+  (finer, other_finer) = (divide_exactly(scale, @scale), divide_exactly(scale, other.scale))
+  @grains.multiply(finer)
+  @grains.add_all(other.grains, other_finer)
   @scale = scale
+  prove every component: C {
+    @mass(component).equals((old self).mass(component).plus(other.mass(component)))
+  } by {
+    ratio.adding_in_common_units(
+      (old self).mass(component),
+      finer.value(),
+      other.mass(component),
+      other_finer.value(),
+      @mass(component),
+    )
+  }
 }
 
 // Returns what you get by pouring all of these together.

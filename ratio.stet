@@ -97,11 +97,12 @@ pub proof fn equals_is_symmetric(a: Ratio, b: Ratio) {
   claim a.equals(b) == b.equals(a)
 }
 
-// A share of something is no more than all of it.
+// A share of something is no more than all of it, and a share of 0 is none of it.
 pub proof fn a_part_fits_in_the_whole(part: Ratio, whole: Ratio, share: Ratio) {
   require whole.top >= 0, part.equals(whole.times(share))
 
   claim if share.top <= share.bottom { not whole.is_below(part) }
+  claim if share.is_zero() { part.is_zero() }
 }
 
 pub proof fn multiples_of_zero_are_zero(product: Ratio, zero: Ratio, factor: Ratio) {
@@ -177,4 +178,12 @@ pub proof fn adding_to_nothing_keeps_the_share(
     prove common > 0
     prove (left * common == right * common) == (left == right)
   }
+}
+
+// `sum` is counted in units that are `a_pieces` times smaller than a's, and `b_pieces` than b's.
+pub proof fn adding_in_common_units(a: Ratio, a_pieces: Int, b: Ratio, b_pieces: Int, sum: Ratio) {
+  require sum.bottom == a_pieces * a.bottom, sum.bottom == b_pieces * b.bottom
+  require sum.top == a.top * a_pieces + b.top * b_pieces
+
+  claim sum.equals(a.plus(b))
 }

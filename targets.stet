@@ -142,6 +142,7 @@ pub fn Mixture.addition_for(
   }
 
   multiple = problem.multiple_for(target) else fail Unreachable { target, reach: problem.reach() }
+  prove if @has_share(component, target.value(), leaving_out) { multiple.value().is_zero() }
   addition = additive.scaled(multiple)
   proof ratio.a_part_fits_in_the_whole(
     addition.total_mass(),
@@ -225,6 +226,11 @@ pub fn Mixture.dilute(edit self, component: C, target: Share, solvent: C) -> Mas
   prove every other: C { other == solvent or addition.mass(other).is_zero() }
   @pour(addition)
   added = addition.mass_of(solvent)
+
+  // Without these steps, the search for a proof takes several seconds.
+  proof addition.grains.total_covers([solvent])
+  prove if addition.total_mass().is_zero() { added.value().is_zero() }
+
   spec before = (old self).mass(solvent)
   proof ratio.equal_terms_have_equal_sums(before, before, addition.mass(solvent), added.value())
   added

@@ -52,6 +52,7 @@ pub fn Mixture.blend(mixtures: [Mixture<C>]) -> Mixture<C> {
 
   var blend = Mixture { grains: Tally<C>.new(), scale }
   for done, mixture in mixtures {
+    // The blend holds what's been poured so far.
     invariant every component: C {
       blend.mass(component).equals(combined_mass(mixtures[..done], component))
     }

@@ -173,8 +173,10 @@ pub proof fn adding_to_nothing_keeps_the_share(
   } by {
     common = multiple.top * multiple.bottom * no_part.bottom * no_whole.bottom
     (left, right) = (part.top * whole.bottom * share.bottom, whole.top * share.top * part.bottom)
+
+    // Both sides of the new equation are those of the old one, times a common factor.
     prove new_part.top * new_whole.times(share).bottom == left * common
-    prove new_whole.times(share).top * new_part.bottom == right * common
+      and new_whole.times(share).top * new_part.bottom == right * common
     prove common > 0
     prove (left * common == right * common) == (left == right)
   }

@@ -142,7 +142,6 @@ pub fn Mixture.addition_for(
   }
 
   multiple = problem.multiple_for(target) else fail Unreachable { target, reach: problem.reach() }
-  prove if @has_share(component, target.value(), leaving_out) { multiple.value().is_zero() }
   addition = additive.scaled(multiple)
   proof ratio.a_part_fits_in_the_whole(
     addition.total_mass(),
@@ -303,6 +302,7 @@ fn Mixture.dosing(
   prove every own: Ratio {
     problem.gives(Ratio { top: 0, bottom: 1 }, own) == @has_share(component, own, leaving_out)
   } by {
+    // Without this step, the search is long for each component type.
     ratio.finer_units_keep_the_share(
       @mass_in_view(component, leaving_out),
       @total_in_view(leaving_out),

@@ -63,9 +63,7 @@ proof fn Mixture.reaches_only_the_additives_share(
   claim @can_reach(component, target, additive, leaving_out, supply)
     == additive.has_share(component, target, leaving_out)
 
-  @grains.total_covers(leaving_out)
   @grains.total_covers(leaving_out + [component])
-  prove @mass_in_view(component, leaving_out).is_zero()
   prove every multiple: Ratio {
     multiple.top < 0
       or @reaches_with(multiple, component, target, additive, leaving_out)

@@ -81,11 +81,12 @@ A mixture keeps its masses over one denominator, so many different denominators 
 ### Where the proofs stop
 - They rely on the claims of `big` and of Stet's standard library.
 - They don't cover running out of memory or time, or of stack in `big`, which multiplies and divides long numbers by halving them recursively.
-- Each call is proved for the component types that this folder uses it with, which are Int, Text, Bool, some variants and a record. To rely on a claim for your own type, put a claim on your function that makes the call, as test/imported.sh does.
+- Each call is proved for the component types that this folder uses it with, which are Int, Text, Bool, some variants and a record. To rely on a claim for your own type, put a claim on your function that makes the call, as test/imported.sh does. The prover then searches again for that type, and isn't certain to succeed.
 
 ### What's only tested
 - That the order of `masses` is the order in which the components were added.
 - What reading, printing and rounding give, for numbers, mixtures, ranges and refusals.
+- That a number reads back from its text or its bytes.
 - Speed, and that the numbers don't grow when a portion or a separation is poured back.
 - That a program which imports the package still proves. test/examples.sh tries the example above and the demo, and compares what the example prints with its comments.
 

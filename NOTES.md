@@ -1,20 +1,19 @@
 # Notes
 
-## Open questions
-- Does an addition have to come out of the additive that's passed in? SPEC.md doesn't say. By default it needn't, so the range stops just short of the additive's own share. `supply: :on_hand` gives the other reading.
-- Should a mixture that's empty, or all left out, accept the additive's own share as a target? Every amount of the additive gives the same share, so there's no amount to suggest. It fails with `NoShare`, which has that share, even if it's the target. The alternative is to suggest the whole additive then.
-- Should JSON load a mass of any length? It takes 5,000 digits in a row, which is the standard limit for text from outside, so a longer mass is saved without an error and then doesn't load. Without the limit, a huge number in a request could keep a server busy. Bytes have no limit.
-
 ## Rules that must always hold
 1. Nothing is gained or lost. However I pour, portion or separate, each component's masses add up to exactly what they did before.
 2. No mass is ever negative, and I can't take more than there is.
 3. A portion has the same shares as the mixture that it came from, and a separation recovers each component at exactly its rate.
 4. If I pour in the suggested addition, I get exactly the share that I asked for.
-5. If my mixture has a share to adjust, a target is refused only if no addition reaches it. Whenever a target is refused, I'm told exactly what can be reached.
+5. If my mixture has a share to adjust, a target is refused only if no addition reaches it. Whenever an addition's target is refused, I'm told exactly what can be reached.
 6. A call that's refused changes nothing, and the masses, target and range in the refusal are true.
 7. `masses` and `shares` show all that's there, and `==` is true just when every mass is the same.
 8. No call panics on valid input.
 9. A number that I save as bytes loads again. So does one that I save as text, if its numerator and denominator have at most 5,000 digits each.
+10. If I take the planned masses from my stocks and pour them together, I get exactly the plan's batch, which has the mass that I asked for and meets every target. I'm never told to take more than is on hand, or any of a stock that's empty or wholly left out.
+11. No batch that meets my request is cheaper than the plan. Among equally cheap ones, the plan takes the most of the first stock, then of the second, and so on.
+12. A batch with some mass is refused only if none meets my request, and the refusal's figures are exact.
+13. Planning always ends, whatever is repeated or tied. With 40 stocks, 20 targets and figures of up to four digits, it takes at most 2 seconds.
 
 ## Other rules
 - A component that's listed twice in `Mixture.of` has its masses added up.
@@ -26,3 +25,5 @@
 - A number's text has no sign, spaces, exponent or separators, and a digit on each side of its point.
 - A number prints as a quotient if its decimal or percentage would have over 5,000 places.
 - Rounding for display takes a half upward, unless the caller chooses another mode.
+- A batch's target that names no component has a share of 0%.
+- A plan's batch lists its components as if the stocks were poured in the order given.

@@ -7,7 +7,7 @@ pub module
 // prover.
 must only panic explicitly
 
-part pouring, portions, separating, shares, targets
+part pouring, portions, separating, shares, targets, planning
 part proofs/pouring_in
 
 import big { Nat }
@@ -15,6 +15,7 @@ import ./divisors { common_multiple, divide_exactly, divides }
 import ./dosing { Concentration, Dosing, readable }
 import ./fraction { in_lowest_terms }
 import ./ratio
+import ./recipes { Problem, Source }
 import ./share
 import ./tally { Tally }
 
@@ -32,6 +33,9 @@ pub type Supply = dosing.Supply
 
 // The range of shares that an additive can give.
 pub type Reach = dosing.Reach
+
+// The stocks can't make up a batch's mass.
+pub type NotEnoughStock = recipes.NotEnoughStock
 
 // The numbers that the claims are written in. Only proofs can use them.
 pub type Ratio = ratio.Ratio

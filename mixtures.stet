@@ -15,7 +15,7 @@ import ./divisors { common_multiple, divide_exactly, divides }
 import ./dosing { Concentration, Dosing, readable }
 import ./fraction { in_lowest_terms }
 import ./ratio
-import ./recipes { Problem, Source }
+import ./recipes { Band, Problem, Source }
 import ./share
 import ./tally { Tally }
 
@@ -36,6 +36,9 @@ pub type Reach = dosing.Reach
 
 // The stocks can't make up a batch's mass.
 pub type NotEnoughStock = recipes.NotEnoughStock
+
+// One of a batch's targets can't be met together with those before it.
+pub type UnmetTarget = recipes.UnmetTarget
 
 // The numbers that the claims are written in. Only proofs can use them.
 pub type Ratio = ratio.Ratio

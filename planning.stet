@@ -16,6 +16,38 @@ pub fn Stock.new(
   Stock { mixture, price, supply }
 }
 
+// Some components have to make up from `lowest` to `highest` of a batch between them, and either
+// end will do. A component that's named twice counts once.
+pub data Target<C: Key + Copy + Owned> { components: List<C>, lowest: Share, highest: Share }
+
+pub fn Target.between(
+  take components: List<C>,
+  take lowest: Share,
+  take highest: Share,
+) -> Target<C> {
+  claim never panics
+
+  Target { components, lowest, highest }
+}
+
+pub fn Target.exactly(take components: List<C>, share: Share) -> Target<C> {
+  claim never panics
+
+  Target { components, lowest: share, highest: share }
+}
+
+pub fn Target.at_least(take components: List<C>, take lowest: Share) -> Target<C> {
+  claim never panics except ["deep recursion"]
+
+  Target { components, lowest, highest: Share(1, 1) }
+}
+
+pub fn Target.at_most(take components: List<C>, take highest: Share) -> Target<C> {
+  claim never panics except ["deep recursion"]
+
+  Target { components, lowest: Share(0, 1), highest }
+}
+
 // `masses` has the whole mass to take from each stock, in the order that they were given. Pouring
 // those together makes `batch`, and they cost `cost` in all.
 pub data Plan<C: Key + Copy + Owned> { masses: List<Mass>, batch: Mixture<C>, cost: Fraction }
@@ -31,18 +63,24 @@ pub NoMass is Shown {
   }
 }
 
-// Returns the cheapest way to make a batch of this mass. If several cost the same, it takes as much
-// as it can of the first stock, then of the second, and so on.
+// Returns the cheapest way to make a batch of this mass that meets every target. If several cost
+// the same, it takes as much as it can of the first stock, then of the second, and so on.
 //
-// The components in `leaving_out` don't count toward the mass, but they still come along with the
-// stocks, and are paid for. A stock that has nothing else is never used.
+// The components in `leaving_out` don't count toward the mass or any share, but they still come
+// along with the stocks, and are paid for. A stock that has nothing else is never used.
 pub fn plan_batch<C: Key + Copy + Owned>(
   mass: Mass,
   stocks: [Stock<C>],
+  targets: [Target<C>],
   leaving_out: [C] = [],
-) -> Plan<C> fails NoMass | NotEnoughStock {
+) -> Plan<C> fails NoMass | NotEnoughStock | UnmetTarget {
   if mass.is_zero() { fail NoMass {} }
-  problem = Problem { mass, sources: stocks.map(stock => stock.source(leaving_out)) }
+  problem = Problem {
+    mass,
+    sources: stocks.map(stock => stock.source(leaving_out)),
+    bands: targets.map(target => target.band(stocks, leaving_out)),
+  }
+
   masses = problem.solve()
   Plan { batch: batch_of(stocks, masses), cost: problem.cost(masses), masses }
 }
@@ -59,6 +97,20 @@ fn Stock.source(self, leaving_out: [C]) -> Source {
   unit = @mixture.grains.total
   limit = if @supply is :on_hand { @mixture.total() } else { none }
   Source { counted: in_lowest_terms(counted, unit), price: @price, limit, unit }
+}
+
+fn Target.band(self, stocks: [Stock<C>], leaving_out: [C]) -> Band {
+  rates = stocks.map(stock => stock.rate(@components, leaving_out))
+  Band { rates, lowest: @lowest, highest: @highest }
+}
+
+// Returns the share of the stock's whole mass that these components have, if they aren't left out.
+fn Stock.rate(self, components: [C], leaving_out: [C]) -> Fraction {
+  grains = @mixture.grains
+  part = grains.total_without(leaving_out)
+      .checked_sub(grains.total_without(leaving_out + components))
+    else panic("leaving more out leaves no more")
+  Fraction.from_big(part, grains.total) else Fraction(0)
 }
 
 fn batch_of<C: Key + Copy + Owned>(stocks: [Stock<C>], masses: [Mass]) -> Mixture<C> {

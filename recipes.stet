@@ -3,8 +3,10 @@
 
 import big { Nat }
 import ./divisors { common_multiple, divide_exactly }
+import ./dosing { Reach }
 import ./fraction { Fraction, in_lowest_terms }
 import ./linear { Form, Point }
+import ./share { Share }
 import ./simplex { Constraint, minimize }
 
 // The stocks can't make up a batch's mass. Neither figure includes the left-out components.
@@ -18,20 +20,37 @@ pub NotEnoughStock is Shown {
   }
 }
 
+// The target at `index`, counting from 0, can't be met together with those before it. In a batch
+// that meets those, its share can be `lowest`, `highest` or anything between.
+pub data UnmetTarget { index: Size, lowest: Share, highest: Share }
+
+pub UnmetTarget is Shown {
+  fn text(self) -> Text {
+    claim never panics except ["deep recursion"]
+
+    earlier = if @index == 0 { "" } else { " together with those before it" }
+    range = Reach { current: @lowest, limit: @highest, includes_limit: true }
+    "can't meet target number {@index + 1}{earlier}: its share can be {range}"
+  }
+}
+
 // A stock, of which the share `counted` goes toward the batch's mass. `limit` is the most that may
 // be taken. The search measures the stock in lots of `unit`, which only affects its speed.
 pub data Source { counted: Fraction, price: Fraction, limit: Fraction?, unit: Nat }
 
-pub data Problem { mass: Fraction, sources: List<Source> }
+// A target. `rates` has the share of each source's whole mass that goes toward it.
+pub data Band { rates: List<Fraction>, lowest: Share, highest: Share }
+
+pub data Problem { mass: Fraction, sources: List<Source>, bands: List<Band> }
 
 // Returns the cheapest recipe that takes the most of the first source, then of the second, and so
 // on.
-pub fn Problem.solve(self) -> List<Fraction> fails NotEnoughStock {
+pub fn Problem.solve(self) -> List<Fraction> fails NotEnoughStock | UnmetTarget {
   if @available() is some(available) and available.compare(@mass) < 0 {
     fail NotEnoughStock { wanted: @mass, available }
   }
 
-  @best(@row(@prices()).form) else panic("the sources can make up the mass")
+  @best(@row(@prices()).form, @bands.size) else fail @refusal(@first_unmet())
 }
 
 pub fn Problem.cost(self, masses: [Fraction]) -> Fraction { weighted_sum(masses, @prices()) }
@@ -47,21 +66,52 @@ fn Problem.available(self) -> Fraction? {
   weighted_sum(limits, @counted())
 }
 
-// Returns the recipe with the least value of `goal`, or none if there's no recipe.
-fn Problem.best(self, goal: Form) -> List<Fraction>? {
+// Returns the position of the first band that can't be met together with those before it.
+fn Problem.first_unmet(self) -> Size {
+  goal = @row(@prices()).form
+  var met: Size = 0, unmet: Size = @bands.size
+  while unmet - met > 1 {
+    count = (met + unmet) / 2
+    if @best(goal, count) is none { unmet = count } else { met = count }
+  }
+
+  met
+}
+
+fn Problem.refusal(self, index: Size) -> UnmetTarget {
+  goal = @row(@bands[index].rates).form
+  least = @best(goal, index) else panic("the earlier bands can be met")
+  most = @best(goal.negated(), index) else panic("the earlier bands can be met")
+  UnmetTarget { index, lowest: @share_in(least, index), highest: @share_in(most, index) }
+}
+
+fn Problem.share_in(self, masses: [Fraction], index: Size) -> Share {
+  part = weighted_sum(masses, @bands[index].rates)
+  Share.from_fraction(part.checked_div(@mass) else panic("the batch has some mass"))
+    else panic("a part is at most the whole")
+}
+
+// Returns the recipe that meets the first `count` bands with the least value of `goal`, or none if
+// no recipe meets them.
+fn Problem.best(self, goal: Form, count: Size) -> List<Fraction>? {
   // Every recipe has the same mass, so this goal decides nothing. It comes first because the search
   // needs one that grows with each source.
   var goals: List<Form> = [@row(@counted()).form, goal]
   for i, source in @sources { goals.push(Form.single(i, source.unit).negated()) }
-  @masses_at(try minimize(@sources.size, goals, @constraints()))
+  @masses_at(try minimize(@sources.size, goals, @constraints(count)))
 }
 
-fn Problem.constraints(self) -> List<Constraint> {
+fn Problem.constraints(self, count: Size) -> List<Constraint> {
   var constraints = @row(@counted()).between(@mass, @mass)
   for i, source in @sources {
     taken = Form.single(i, source.unit)
     constraints.push(Constraint.at_least(taken, Fraction(0)))
     if source.limit is some(limit) { constraints.push(Constraint.at_most(taken, limit)) }
+  }
+
+  for band in @bands[..count] {
+    (lowest, highest) = (band.lowest.fraction.mul(@mass), band.highest.fraction.mul(@mass))
+    constraints.append(@row(band.rates).between(lowest, highest))
   }
 
   constraints

@@ -1,45 +1,10 @@
 // Compares the package with a plain model, which keeps a signed rational for each component and
 // shares no code with the package.
 
-import big { Integer }
 import mixtures { Fraction, Mixture, NoShare, NotEnough, Reach, Share, Supply, Unreachable }
+import ./numbers { Number, exact, number }
 
 type Part = water | sugar | salt
-
-data Number { top: Integer, bottom: Integer }
-
-fn number(top: Int, bottom: Int = 1) -> Number {
-  reduced(Integer.from_int(top), Integer.from_int(bottom))
-}
-
-fn reduced(top: Integer, bottom: Integer) -> Number {
-  common = Integer.from_sign_and_magnitude(bottom.negative, top.magnitude.gcd(bottom.magnitude))
-  Number {
-    top: top.div_rounded(common, :down) else panic("the bottom isn't 0"),
-    bottom: bottom.div_rounded(common, :down) else panic("the bottom isn't 0"),
-  }
-}
-
-fn Number.plus(self, other: Number) -> Number {
-  reduced(@top.mul(other.bottom).add(other.top.mul(@bottom)), @bottom.mul(other.bottom))
-}
-
-fn Number.minus(self, other: Number) -> Number { @plus(other.times(number(-1))) }
-
-fn Number.times(self, other: Number) -> Number {
-  reduced(@top.mul(other.top), @bottom.mul(other.bottom))
-}
-
-fn Number.over(self, other: Number) -> Number {
-  reduced(@top.mul(other.bottom), @bottom.mul(other.top))
-}
-
-fn Number.sign(self) -> Int { @top.sign() }
-
-// This doesn't reduce, so comparing with it also tests that a Fraction is in lowest terms.
-fn exact(fraction: Fraction) -> Number {
-  Number { top: fraction.numerator.to_integer(), bottom: fraction.denominator.to_integer() }
-}
 
 // A mass for each of `Part.all`, and the parts that are present, in the order that they came in.
 data Model { masses: List<Number> = List.filled(3, number(0)), order: List<Part> = [] }

@@ -1,0 +1,142 @@
+// Plans batches of a mill's size, and larger, and checks the answers and the times.
+
+import mixtures { Fraction, Mass, Mixture, Share, Stock, Supply, Target, UnmetTarget, plan_batch }
+import random
+
+// This is what's promised for 40 stocks and 20 targets.
+const time_limit = 2s
+
+// The last is the one that's left out, if any is.
+const component_count = 25
+
+// `width` is how far a target extends from the share in some batch, in hundredths of a percent.
+data Mill { seed: Int, price_count: Int, supply: Supply, width: Int, is_dense: Bool, is_dry: Bool }
+
+fn main() {
+  var slowest = 0s
+  for seed in 0..72 {
+    mill = Mill {
+      seed,
+      price_count: [1, 2, 10_000][seed % 3],
+      width: [0, 1, 100][seed / 3 % 3],
+      supply: Supply.all[seed / 9 % 2],
+      is_dense: seed / 18 % 2 == 0,
+      is_dry: seed >= 36,
+    }
+
+    slowest = max(slowest, mill.run())
+  }
+
+  Console.print("the slowest mill: {slowest.ms()} ms")
+  Console.print("1,000 targets: {many_targets().ms()} ms")
+  Console.print("200 stocks: {many_stocks(200).ms()} ms")
+}
+
+// Plans an order, and the same with a last target that's refused. Returns the longer time.
+fn Mill.run(self) -> Duration {
+  var rng = random.new(@seed), stocks = List<Stock<Int>>()
+  for _ in 0..40 {
+    var masses = List<(Int, Mass)>()
+    for component in 0..component_count {
+      if @is_dense or rng.below(3) == 0 { masses.push((component, figure(edit rng))) }
+    }
+
+    stocks.push(Stock(Mixture.of(masses), Fraction(rng.below(@price_count), 1000), @supply))
+  }
+
+  leaving_out: List<Int> = if @is_dry { [component_count - 1] } else { [] }
+  sample = Mixture.blend(stocks.map(stock => stock.mixture))
+  mass = Fraction.read(sample.total().mul("0.07").to_fixed(0)) else panic("it's a number")
+  var targets = List<Target<Int>>()
+  for component in 0..20 {
+    share = sample.share_of(component, leaving_out) else panic("the stocks aren't empty")
+    middle = share.fraction.mul("10000").to_fixed(0).to_int() else panic("it's a number")
+    (lowest, highest) = (Share(max(middle - @width, 0), 10_000), Share(middle + @width, 10_000))
+    targets.push(Target.between([component], lowest, highest))
+  }
+
+  batch_stocks = stocks.map(stock => Stock(stock.mixture.scaled("0.1"), stock.price, stock.supply))
+  (plan, planning) = timed(() => plan_batch(mass, batch_stocks, targets, leaving_out))
+  confirm_batch(plan, mass, batch_stocks, targets, leaving_out)
+
+  targets[19] = Target.exactly([19], "99.99%")
+  (refusal, refusing) = timed(() => refusal_of(mass, batch_stocks, targets, leaving_out))
+  confirm(refusal.index == 19)
+  for end in [refusal.lowest, refusal.highest] {
+    targets[19] = Target.exactly([19], end)
+    confirm_batch(
+      plan_batch(mass, batch_stocks, targets, leaving_out),
+      mass,
+      batch_stocks,
+      targets,
+      leaving_out,
+    )
+  }
+
+  max(planning, refusing)
+}
+
+// Returns four digits with the point anywhere among them.
+fn figure(edit rng: random.Rng) -> Fraction { Fraction(rng.below(10_000), 10.pow(rng.below(5))) }
+
+fn many_targets() -> Duration {
+  stocks = List.filled_by(40, i => Stock(Mixture<Int>.of([(i % 2, "1")])))
+  targets = List.filled(1000, Target<Int>.exactly([1], "1/3"))
+  (plan, time) = timed(() => plan_batch("3", stocks, targets))
+  confirm(plan.masses[..3] == ["2", "1", "0"])
+  time
+}
+
+// Each bin that's emptied takes a step of the search.
+fn many_stocks(count: Size) -> Duration {
+  stocks = List.filled_by(count, i => Stock(Mixture<Int>.of([(i % 2, "1")]), supply: :on_hand))
+  targets = [Target<Int>.exactly([1], "50%")]
+  (plan, time) = timed(() => plan_batch(Fraction(count - 2), stocks, targets))
+  confirm(plan.masses == List.filled(count - 2, Fraction(1)) + [Fraction(0), Fraction(0)])
+  time
+}
+
+fn refusal_of(
+  mass: Mass,
+  stocks: [Stock<Int>],
+  targets: [Target<Int>],
+  leaving_out: [Int],
+) -> UnmetTarget {
+  _ = plan_batch(mass, stocks, targets, leaving_out) catch UnmetTarget(refusal) { return refusal }
+  panic("it wasn't refused")
+}
+
+// Weighs the plan out of the stocks, and checks what that makes.
+fn confirm_batch(
+  plan: mixtures.Plan<Int>,
+  mass: Mass,
+  stocks: [Stock<Int>],
+  targets: [Target<Int>],
+  leaving_out: [Int],
+) {
+  var batch = Mixture<Int>.new()
+  for i, stock in stocks {
+    var bin = stock.mixture.scaled(if stock.supply is :on_hand { "1" } else { "1000000" })
+    batch.pour(bin.take_mass(plan.masses[i]))
+  }
+
+  confirm(batch == plan.batch)
+  _ = batch.separate(Map.of(leaving_out, component => (component, Share(1, 1))), others: "0%")
+  confirm(batch.total() == mass)
+  for target in targets {
+    share = batch.share_of(target.components[0]) else panic("the batch isn't empty")
+    confirm(share.compare(target.lowest) >= 0 and share.compare(target.highest) <= 0)
+  }
+}
+
+fn timed<R: Owned, E>(work: fn() -> R fails E) -> (R, Duration) fails E {
+  start = Clock.monotonic()
+  answer = work()
+  time = Clock.monotonic() - start
+  if time > time_limit { panic("too slow: {time}") }
+  (answer, time)
+}
+
+fn confirm(is_right: Bool) {
+  if not is_right { panic("wrong answer") }
+}

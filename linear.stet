@@ -20,16 +20,17 @@ pub fn Point.axis(size: Size, index: Size) -> Point {
   Point { tops, bottom: Integer.from_int(0) }
 }
 
-// Returns `factor` times this point, minus `other_factor` times `other`.
-pub fn Point.combined(self, factor: Integer, other: Point, other_factor: Integer) -> Point {
+// Multiplies this point by `factor`, and subtracts `other_factor` times `other`.
+pub fn Point.combine(edit self, factor: Integer, other: Point, other_factor: Integer) {
   proved require @tops.size == other.tops.size
 
-  var tops = List<Integer>()
-  for i, top in @tops {
-    tops.push(top.mul(factor).sub(other.tops[i].mul(other_factor)))
+  for i in 0..@tops.size {
+    // With many coordinates, most are 0 in both.
+    if @tops[i].is_zero() and other.tops[i].is_zero() { continue }
+    @tops[i] = @tops[i].mul(factor).sub(other.tops[i].mul(other_factor))
   }
 
-  Point { tops, bottom: @bottom.mul(factor).sub(other.bottom.mul(other_factor)) }
+  @bottom = @bottom.mul(factor).sub(other.bottom.mul(other_factor))
 }
 
 // Cancels the factor that all of the numbers share, which leaves the same point or direction.
@@ -39,8 +40,11 @@ pub fn Point.reduce(edit self) {
     if not top.is_zero() { common = gcd(top.magnitude, common) }
   }
 
-  if common.is_zero() { return }
-  for edit top in @tops { top = divided(top, common) }
+  if common.is_zero() or common.to_u64() == 1 { return }
+  for i in 0..@tops.size {
+    if not @tops[i].is_zero() { @tops[i] = divided(@tops[i], common) }
+  }
+
   @bottom = divided(@bottom, common)
 }
 

@@ -12,8 +12,9 @@ test "a form has a value at a point, and a slope along a direction" {
 }
 
 test "two points combine coordinate by coordinate" {
-  expect point([1, 2], 3).combined(Integer.from_int(5), point([4, -1], 1), Integer.from_int(2))
-    == point([-3, 12], 13)
+  var combined = point([1, 2, 0, 0], 3)
+  combined.combine(Integer.from_int(5), point([4, 0, -1, 0], 1), Integer.from_int(2))
+  expect combined == point([-3, 10, 2, 0], 13)
 }
 
 test "reducing cancels only what all of the numbers share" {

@@ -87,7 +87,9 @@ fn costs_less(
   other_slope: Integer,
 ) -> Bool {
   for goal in goals {
-    order = goal.at(edge).mul(other_slope).compare(goal.at(other).mul(slope))
+    (cost, other_cost) = (goal.at(edge), goal.at(other))
+    if cost.is_zero() and other_cost.is_zero() { continue }
+    order = cost.mul(other_slope).compare(other_cost.mul(slope))
     if order != 0 { return order < 0 }
   }
 
@@ -107,6 +109,6 @@ fn Cone.pivot(edit self, along: Size, side: Form) {
 fn slide(edit point: Point, side: Form, edge: Point, slope: Integer) {
   height = side.at(point)
   if height.is_zero() { return }
-  point = point.combined(slope, edge, height)
+  point.combine(slope, edge, height)
   point.reduce()
 }

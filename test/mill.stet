@@ -29,7 +29,7 @@ fn main() {
 
   Console.print("the slowest mill: {slowest.ms()} ms")
   Console.print("1,000 targets: {many_targets().ms()} ms")
-  Console.print("200 stocks: {many_stocks(200).ms()} ms")
+  Console.print("300 stocks: {many_stocks(300).ms()} ms")
 }
 
 // Plans an order, and the same with a last target that's refused. Returns the longer time.

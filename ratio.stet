@@ -9,6 +9,12 @@ pub spec fn Ratio.equals(self, other: Ratio) -> Bool { @top * other.bottom == ot
 
 pub spec fn Ratio.is_below(self, other: Ratio) -> Bool { @top * other.bottom < other.top * @bottom }
 
+pub spec fn Ratio.is_at_most(self, other: Ratio) -> Bool { not other.is_below(self) }
+
+pub spec fn Ratio.is_between(self, lowest: Ratio, highest: Ratio) -> Bool {
+  lowest.is_at_most(self) and @is_at_most(highest)
+}
+
 pub spec fn Ratio.plus(self, other: Ratio) -> Ratio {
   Ratio { top: @top * other.bottom + other.top * @bottom, bottom: @bottom * other.bottom }
 }
@@ -188,4 +194,41 @@ pub proof fn adding_in_common_units(a: Ratio, a_pieces: Int, b: Ratio, b_pieces:
   require sum.top == a.top * a_pieces + b.top * b_pieces
 
   claim sum.equals(a.plus(b))
+}
+
+pub proof fn equal_pairs_compare_alike(a: Ratio, same_a: Ratio, b: Ratio, same_b: Ratio) {
+  claim if a.equals(same_a) and b.equals(same_b) {
+    a.is_below(b) == same_a.is_below(same_b) and b.is_below(a) == same_b.is_below(same_a)
+  }
+
+  equal_ratios_compare_alike(a, same_a, b)
+  equal_ratios_compare_alike(b, same_b, same_a)
+}
+
+pub proof fn larger_terms_have_larger_sums(a: Ratio, b: Ratio, c: Ratio, d: Ratio) {
+  require a.is_at_most(b), c.is_at_most(d)
+
+  claim a.plus(c).is_at_most(b.plus(d))
+
+  prove a.top * b.bottom * (c.bottom * d.bottom) <= b.top * a.bottom * (c.bottom * d.bottom)
+  prove c.top * d.bottom * (a.bottom * b.bottom) <= d.top * c.bottom * (a.bottom * b.bottom)
+}
+
+pub proof fn scaling_keeps_order(a: Ratio, b: Ratio, factor: Ratio) {
+  require a.is_at_most(b), factor.top >= 0
+
+  claim a.times(factor).is_at_most(b.times(factor))
+  claim factor.times(a).is_at_most(factor.times(b))
+
+  prove a.top * b.bottom * (factor.top * factor.bottom)
+    <= b.top * a.bottom * (factor.top * factor.bottom)
+}
+
+pub proof fn scaling_a_sum(scaled: Ratio, a: Ratio, b: Ratio, factor: Ratio) {
+  require scaled.equals(a.times(factor))
+
+  claim scaled.plus(b.times(factor)).equals(a.plus(b).times(factor))
+
+  equal_terms_have_equal_sums(scaled, a.times(factor), b.times(factor), b.times(factor))
+  prove a.times(factor).plus(b.times(factor)).equals(a.plus(b).times(factor))
 }

@@ -8,14 +8,15 @@ pub module
 must only panic explicitly
 
 part pouring, portions, separating, shares, targets, planning
-part proofs/pouring_in
+part proofs/pouring_in, proofs/batches
 
 import big { Nat }
 import ./divisors { common_multiple, divide_exactly, divides }
 import ./dosing { Concentration, Dosing, readable }
 import ./fraction { in_lowest_terms }
 import ./ratio
-import ./recipes { Band, Problem, Source }
+import ./recipes { Band, Problem, Source, recipe_of, values }
+import ./requests { weighted }
 import ./share
 import ./tally { Tally }
 
@@ -42,6 +43,12 @@ pub type UnmetTarget = recipes.UnmetTarget
 
 // The numbers that the claims are written in. Only proofs can use them.
 pub type Ratio = ratio.Ratio
+
+// What's asked of a batch, one of its targets, and a mass to take from each stock. Only proofs can
+// use these.
+pub type Request = requests.Request
+pub type Range = requests.Range
+pub type Recipe = requests.Recipe
 
 // An amount of material, which has a mass of each component. Two mixtures are `==` if those masses
 // are. A component that has no mass is the same as one that was never there.

@@ -1,7 +1,7 @@
 // Laws about several calls, written as a user would make them. This file is only here for its
 // proofs, and the package's users can't import it.
 
-import ./mixtures { Fraction, Mixture, Share, Supply }
+import ./mixtures { Fraction, Mixture, Share, Stock, Supply, Target, plan_batch }
 import ./ratio
 
 // Pouring in the suggested addition gives exactly the target.
@@ -85,6 +85,23 @@ pub fn stays_within_the_supply(
   true
 }
 
+// So can the mass that a plan takes from a stock that's on hand.
+pub fn plans_within_the_supply(
+  mass: Fraction,
+  stocks: [Stock<Text>],
+  targets: [Target<Text>],
+  leaving_out: [Text],
+  index: Size,
+) -> Bool {
+  claim result
+
+  plan = plan_batch(mass, stocks, targets, leaving_out) catch _ { return true }
+  if index >= stocks.size or stocks[index].supply is :unlimited { return true }
+  var bin = copy stocks[index].mixture
+  _ = bin.take_mass(plan.masses[index]) catch _ { return false }
+  true
+}
+
 // Separating a mixture and pouring the two parts back together restores it.
 pub fn separating_loses_nothing(
   before: Mixture<Text>,
@@ -161,4 +178,14 @@ fn every_call<C: Key + Copy + Owned>(component: C, share: Share) {
   _ = (mixture.masses(), mixture.total(), mixture.shares(), mixture.share_of(component))
   _ = (mixture.reach(component, mixture), mixture.addition_for(component, share, mixture))
   _ = mixture.dilute(component, share, component)
+  _ = plan_batch(
+    share.fraction,
+    [Stock(mixture)],
+    [
+      Target<C>.between([component], share, share),
+      Target<C>.exactly([component], share),
+      Target<C>.at_least([component], share),
+      Target<C>.at_most([component], share),
+    ],
+  )
 }

@@ -23,6 +23,11 @@ pub spec fn Ratio.times(self, other: Ratio) -> Ratio {
   Ratio { top: @top * other.top, bottom: @bottom * other.bottom }
 }
 
+// Whether three numbers have the same bottom, and this is the sum of the other two.
+pub spec fn Ratio.splits_into(self, part: Ratio, rest: Ratio) -> Bool {
+  part.bottom == @bottom and rest.bottom == @bottom and @top == part.top + rest.top
+}
+
 pub proof fn equals_is_transitive(a: Ratio, b: Ratio, c: Ratio) {
   about a.equals(b), b.equals(c)
   claim if a.equals(b) and b.equals(c) { a.equals(c) }
@@ -231,4 +236,74 @@ pub proof fn scaling_a_sum(scaled: Ratio, a: Ratio, b: Ratio, factor: Ratio) {
 
   equal_terms_have_equal_sums(scaled, a.times(factor), b.times(factor), b.times(factor))
   prove a.times(factor).plus(b.times(factor)).equals(a.plus(b).times(factor))
+}
+
+pub proof fn adding_over_one_bottom(a: Ratio, a_top: Int, b: Ratio, b_top: Int, bottom: Int) {
+  require bottom > 0, a.equals(Ratio { top: a_top, bottom }), b.equals(Ratio { top: b_top, bottom })
+
+  claim a.plus(b).equals(Ratio { top: a_top + b_top, bottom })
+
+  (same_a, same_b) = (Ratio { top: a_top, bottom }, Ratio { top: b_top, bottom })
+  equal_terms_have_equal_sums(a, same_a, b, same_b)
+  prove same_a.plus(same_b).equals(Ratio { top: a_top + b_top, bottom })
+}
+
+pub proof fn a_part_is_a_share(share: Ratio, whole: Ratio) {
+  require whole.top > 0, share.times(whole).is_at_most(whole)
+
+  claim share.top <= share.bottom
+
+  prove share.top * (whole.top * whole.bottom) <= share.bottom * (whole.top * whole.bottom)
+}
+
+pub proof fn equal_parts_leave_equal_rests(
+  whole: Ratio,
+  part: Ratio,
+  rest: Ratio,
+  same_whole: Ratio,
+  same_part: Ratio,
+  same_rest: Ratio,
+) {
+  require whole.splits_into(part, rest), same_whole.splits_into(same_part, same_rest)
+  require whole.equals(same_whole), part.equals(same_part)
+
+  claim rest.equals(same_rest)
+}
+
+// Scaling a whole to some mass scales each part to its share of that mass.
+pub proof fn scaling_to_a_mass(
+  part: Ratio,
+  whole: Ratio,
+  factor: Ratio,
+  mass: Ratio,
+  scaled: Ratio,
+) {
+  require part.bottom == whole.bottom, whole.top > 0
+  require factor.times(whole).equals(mass), scaled.equals(part.times(factor))
+
+  spec share = Ratio { top: part.top, bottom: whole.top }
+  claim scaled.equals(mass.times(share))
+
+  equal_factors_have_equal_products(factor.times(whole), mass, share, share)
+  prove part.times(factor).equals(factor.times(whole).times(share))
+  prove part.times(factor).equals(mass.times(share))
+}
+
+pub proof fn equal_ratios_have_the_same_range(
+  part: Ratio,
+  whole: Ratio,
+  same_part: Ratio,
+  same_whole: Ratio,
+  lowest: Ratio,
+  highest: Ratio,
+) {
+  require part.equals(same_part), whole.equals(same_whole)
+
+  claim part.is_between(lowest.times(whole), highest.times(whole))
+    == same_part.is_between(lowest.times(same_whole), highest.times(same_whole))
+
+  equal_factors_have_equal_products(lowest, lowest, whole, same_whole)
+  equal_factors_have_equal_products(highest, highest, whole, same_whole)
+  equal_pairs_compare_alike(part, same_part, lowest.times(whole), lowest.times(same_whole))
+  equal_pairs_compare_alike(part, same_part, highest.times(whole), highest.times(same_whole))
 }

@@ -1,13 +1,17 @@
 // The arithmetic of planning a batch, which doesn't depend on what the components are. A recipe is
 // a mass to take from each source, and all that's asked of it is linear in those masses.
 
+part proofs/recipes_as_points
+
 import big { Nat }
-import ./divisors { common_multiple, divide_exactly }
+import ./divisors { common_multiple, divide_exactly, divides }
 import ./dosing { Reach }
 import ./fraction { Fraction, in_lowest_terms }
-import ./linear { Form, Point }
+import ./linear { Form, Point, Vector, dot }
+import ./ratio { Ratio }
+import ./requests { Range, Recipe, Request, is_within, weighted }
 import ./share { Share }
-import ./simplex { Constraint, minimize }
+import ./simplex { Constraint, is_no_better, is_solution, leads_up, meets_all, minimize }
 
 // The stocks can't make up a batch's mass. Neither figure includes the left-out components.
 pub data NotEnoughStock { wanted: Fraction, available: Fraction }
@@ -43,83 +47,389 @@ pub data Band { rates: List<Fraction>, lowest: Share, highest: Share }
 
 pub data Problem { mass: Fraction, sources: List<Source>, bands: List<Band> }
 
+pub spec fn values(numbers: [Fraction]) -> [Ratio] { numbers.map(number => number.value()) }
+
+pub spec fn recipe_of(masses: [Fraction]) -> Recipe { Recipe { masses: values(masses) } }
+
+pub spec fn Source.most(self) -> Ratio? {
+  if @limit is some(limit) { limit.value() } else { none }
+}
+
+pub spec fn Band.value(self) -> Range {
+  Range { rates: values(@rates), lowest: @lowest.value(), highest: @highest.value() }
+}
+
+pub spec fn Problem.value(self) -> Request {
+  Request {
+    mass: @mass.value(),
+    counted: @sources.map(source => source.counted.value()),
+    prices: @sources.map(source => source.price.value()),
+    limits: @sources.map(source => source.most()),
+    ranges: @bands.map(band => band.value()),
+  }
+}
+
+pub spec fn Problem.is_valid(self) -> Bool {
+  @value().is_regular() and every source in @sources { source.unit.value() > 0 }
+}
+
 // Returns the cheapest recipe that takes the most of the first source, then of the second, and so
 // on.
 pub fn Problem.solve(self) -> List<Fraction> fails NotEnoughStock | UnmetTarget {
+  proved require @is_valid()
+
+  claim never panics except ["deep recursion"]
+  claim succeeds == @value().can_meet(@bands.size)
+  claim (fails NotEnoughStock) == not @value().can_meet(0)
+  claim if succeeds { @value().has_plan(recipe_of(result)) }
+  claim if fails NotEnoughStock(refusal) {
+    refusal.wanted == @mass and @value().has_only(refusal.available.value())
+  }
+
+  claim if fails UnmetTarget(refusal) {
+    @value().stops_at(refusal.index, refusal.lowest.value(), refusal.highest.value())
+  }
+
+  proof @value().fewer_targets_are_easier(0, @bands.size)
   if @available() is some(available) and available.compare(@mass) < 0 {
+    proof @value().is_not_met(available.value())
     fail NotEnoughStock { wanted: @mass, available }
   }
 
-  @best(@row(@prices()).form, @bands.size) else fail @refusal(@first_unmet())
+  @best(@prices(), :least, @bands.size) else fail @refusal(@first_unmet())
 }
 
-pub fn Problem.cost(self, masses: [Fraction]) -> Fraction { weighted_sum(masses, @prices()) }
+pub fn Problem.cost(self, masses: [Fraction]) -> Fraction {
+  proved require masses.size == @sources.size
 
-fn Problem.prices(self) -> List<Fraction> { @sources.map(source => source.price) }
+  claim result.value().equals(weighted(values(masses), @value().prices))
 
-fn Problem.counted(self) -> List<Fraction> { @sources.map(source => source.counted) }
+  weighted_sum(masses, @prices())
+}
+
+fn Problem.prices(self) -> List<Fraction> {
+  claim result.size == @sources.size and values(result) == @value().prices
+
+  @sources.map(source => source.price)
+}
+
+fn Problem.counted(self) -> List<Fraction> {
+  claim result.size == @sources.size and values(result) == @value().counted
+
+  @sources.map(source => source.counted)
+}
 
 // Returns the mass of the largest batch that the sources make, or none if there's no limit.
 fn Problem.available(self) -> Fraction? {
+  proved require @is_valid()
+
+  claim if result is some(available) and available.value().is_below(@mass.value()) {
+    @value().has_only(available.value())
+  } else {
+    @value().can_meet(0)
+  }
+
   var limits = List<Fraction>()
-  for source in @sources { limits.push(try source.limit) }
-  weighted_sum(limits, @counted())
+  for i, source in @sources {
+    invariant limits.size == i and every j in 0..i { @value().limits[j] == some(limits[j].value()) }
+
+    prove if source.limit is none { @value().can_meet(0) } by { @value().is_met_by_one(i) }
+    limits.push(try source.limit)
+  }
+
+  prove values(limits) == @value().everything().masses
+  available = weighted_sum(limits, @counted())
+  prove if @mass.value().is_at_most(available.value()) { @value().can_meet(0) } by {
+    @value().is_met_by_all(available.value())
+  }
+
+  available
 }
 
 // Returns the position of the first band that can't be met together with those before it.
 fn Problem.first_unmet(self) -> Size {
-  goal = @row(@prices()).form
+  proved require @is_valid(), @value().can_meet(0), not @value().can_meet(@bands.size)
+
+  claim result < @bands.size and @value().can_meet(result) and not @value().can_meet(result + 1)
+
   var met: Size = 0, unmet: Size = @bands.size
   while unmet - met > 1 {
+    decreases unmet - met
+    invariant met < unmet <= @bands.size and @value().can_meet(met) and not @value().can_meet(unmet)
+
     count = (met + unmet) / 2
-    if @best(goal, count) is none { unmet = count } else { met = count }
+    if @best(@prices(), :least, count) is none { unmet = count } else { met = count }
   }
 
   met
 }
 
 fn Problem.refusal(self, index: Size) -> UnmetTarget {
-  goal = @row(@bands[index].rates).form
-  least = @best(goal, index) else panic("the earlier bands can be met")
-  most = @best(goal.negated(), index) else panic("the earlier bands can be met")
-  UnmetTarget { index, lowest: @share_in(least, index), highest: @share_in(most, index) }
+  proved require @is_valid(), index < @bands.size
+  proved require @value().can_meet(index), not @value().can_meet(index + 1)
+
+  claim result.index == index
+    and @value().stops_at(index, result.lowest.value(), result.highest.value())
+
+  UnmetTarget {
+    index,
+    lowest: @furthest_share(index, :least),
+    highest: @furthest_share(index, :most),
+  }
 }
 
-fn Problem.share_in(self, masses: [Fraction], index: Size) -> Share {
+// Returns the least or the most that a band's share can be, in a recipe that meets those before it.
+fn Problem.furthest_share(self, index: Size, aim: Aim) -> Share {
+  proved require @is_valid(), index < @bands.size, @value().can_meet(index)
+
+  spec rates = @value().ranges[index].rates
+  claim @value().can_give(index, result.value())
+  claim every rival: Recipe {
+    if @value().allows(rival, index) {
+      not aim.prefers(weighted(rival.masses, rates), result.value().times(@mass.value()))
+    }
+  }
+
+  masses = @best(@bands[index].rates, aim, index) else panic("the earlier bands can be met")
   part = weighted_sum(masses, @bands[index].rates)
-  Share.from_fraction(part.checked_div(@mass) else panic("the batch has some mass"))
-    else panic("a part is at most the whole")
+  quotient = part.checked_div(@mass) else panic("the batch has some mass")
+
+  spec (exact, furthest) = (weighted(values(masses), rates), quotient.value().times(@mass.value()))
+  prove furthest.equals(exact)
+  proof @value().part_is_within_the_mass(recipe_of(masses), index, index)
+  proof ratio.equal_ratios_compare_alike(furthest, exact, @mass.value())
+  proof ratio.a_part_is_a_share(quotient.value(), @mass.value())
+  prove @value().has_share(recipe_of(masses), index, quotient.value(), quotient.value())
+  prove every rival: Recipe {
+    if @value().allows(rival, index) { not aim.prefers(weighted(rival.masses, rates), furthest) }
+  } by {
+    ratio.equal_ratios_compare_alike(furthest, exact, weighted(rival.masses, rates))
+  }
+
+  Share.from_fraction(quotient) else panic("a part is at most the whole")
 }
 
-// Returns the recipe that meets the first `count` bands with the least value of `goal`, or none if
-// no recipe meets them.
-fn Problem.best(self, goal: Form, count: Size) -> List<Fraction>? {
-  // Every recipe has the same mass, so this goal decides nothing. It comes first because the search
-  // needs one that grows with each source.
-  var goals: List<Form> = [@row(@counted()).form, goal]
-  for i, source in @sources { goals.push(Form.single(i, source.unit).negated()) }
-  @masses_at(try minimize(@sources.size, goals, @constraints(count)))
+type Aim = least | most
+
+// Returns the recipe that meets the first `count` bands and has the least or the most of a weighted
+// sum, or none if no recipe meets them.
+fn Problem.best(self, rates: [Fraction], aim: Aim, count: Size) -> List<Fraction>? {
+  proved require @is_valid(), rates.size == @sources.size, count <= @bands.size
+
+  claim (result is not none) == @value().can_meet(count)
+  claim if result is some(masses) {
+    masses.size == @sources.size and @value().allows(recipe_of(masses), count)
+  }
+
+  claim if result is some(masses) {
+    every rival: Recipe {
+      if @value().allows(rival, count) { aim.ranks(recipe_of(masses), rival, values(rates)) }
+    }
+  }
+
+  (goals, constraints) = (@goals(rates, aim), @constraints(count))
+  point = minimize(@sources.size, goals, constraints) else {
+    prove every rival: Recipe { not @value().allows(rival, count) } by {
+      if @value().allows(rival, count) { @locates_a_solution(rival, count, constraints) }
+    }
+
+    return none
+  }
+
+  proof @solution_is_allowed(point.value(), count, constraints)
+  masses = @masses_at(point)
+  prove @value().allows(recipe_of(masses), count)
+  prove every rival: Recipe {
+    if @value().allows(rival, count) { aim.ranks(recipe_of(masses), rival, values(rates)) }
+  } by {
+    @locates_a_solution(rival, count, constraints)
+    prove is_no_better(@point_of(rival.masses), point.value(), goals)
+    @goals_rank_recipes(
+      goals,
+      values(rates),
+      aim,
+      count,
+      point.value(),
+      recipe_of(masses),
+      @point_of(rival.masses),
+      rival,
+    )
+  }
+
+  masses
+}
+
+fn Problem.goals(self, rates: [Fraction], aim: Aim) -> List<Form> {
+  proved require @is_valid(), rates.size == @sources.size
+
+  claim every goal in result { goal.fits(@sources.size) }
+  claim @has_goals(result, values(rates), aim)
+  claim every axis: Vector {
+    every i in 0..@sources.size {
+      if axis.is_axis(i) { leads_up(result.map(goal => goal.value(axis))) }
+    }
+  }
+
+  // Every recipe has the same mass, so the first goal decides nothing. It's there because the
+  // search needs one that grows with each source.
+  (mass, sum) = (@row(@counted()), @row(rates))
+  spec (mass_row, sum_row) = (mass, sum)
+  var goals: List<Form> = [mass.form, if aim is :least { sum.form } else { sum.form.negated() }]
+  spec start = goals
+  for i, source in @sources {
+    invariant goals.size == i + 2 and goals[0] == start[0] and goals[1] == start[1]
+    invariant every goal in goals { goal.fits(@sources.size) }
+    invariant every j in 0..i { @is_tie_break(goals[j + 2], j) }
+
+    goals.push(Form.single(i, source.unit).negated())
+  }
+
+  proof @row_makes_a_goal(goals[0], mass_row, @value().counted, :least)
+  proof @row_makes_a_goal(goals[1], sum_row, values(rates), aim)
+  goals
 }
 
 fn Problem.constraints(self, count: Size) -> List<Constraint> {
-  var constraints = @row(@counted()).between(@mass, @mass)
-  for i, source in @sources {
-    taken = Form.single(i, source.unit)
-    constraints.push(Constraint.at_least(taken, Fraction(0)))
-    if source.limit is some(limit) { constraints.push(Constraint.at_most(taken, limit)) }
+  proved require @is_valid(), count <= @bands.size
+
+  claim all_fit(result, @sources.size) and @has_constraints(result, count)
+
+  supply = @supply_constraints()
+  var constraints = supply + @between(@counted(), @mass, @mass)
+  prove every vector: Vector {
+    every recipe: Recipe {
+      if @locates(vector, recipe) { meets_all(vector, constraints) == @value().allows(recipe, 0) }
+    }
+  } by {
+    @value().allows_with_no_targets(recipe)
   }
 
-  for band in @bands[..count] {
+  for i in 0..count {
+    invariant all_fit(constraints, @sources.size) and @has_constraints(constraints, i)
+
+    band = @bands[i]
+    prove @value().ranges[i].rates.size == band.rates.size
     (lowest, highest) = (band.lowest.fraction.mul(@mass), band.highest.fraction.mul(@mass))
-    constraints.append(@row(band.rates).between(lowest, highest))
+    range = @between(band.rates, lowest, highest)
+    proof @band_adds_constraints(constraints, i, range, lowest.value(), highest.value())
+    constraints.append(range)
   }
 
   constraints
 }
 
+fn Problem.supply_constraints(self) -> List<Constraint> {
+  proved require @is_valid()
+
+  claim all_fit(result, @sources.size)
+  claim every vector: Vector {
+    every recipe: Recipe {
+      if @locates(vector, recipe) { meets_all(vector, result) == @value().can_supply(recipe) }
+    }
+  }
+
+  var constraints = List<Constraint>()
+  for i in 0..@sources.size {
+    invariant all_fit(constraints, @sources.size)
+    invariant every vector: Vector {
+      every recipe: Recipe {
+        if @locates(vector, recipe) {
+          meets_all(vector, constraints)
+            == every j in 0..i { is_within(recipe.masses[j], @sources[j].most()) }
+        }
+      }
+    }
+
+    constraints.append(@sources[i].constraints(i))
+  }
+
+  constraints
+}
+
+fn Source.constraints(self, index: Size) -> List<Constraint> {
+  claim all_fit(result, index + 1)
+  claim every vector: Vector {
+    every mass: Ratio {
+      if @has_mass(vector, index, mass) { meets_all(vector, result) == is_within(mass, @most()) }
+    }
+  }
+
+  taken = Form.single(index, @unit)
+  floor = Constraint.at_least(taken, Fraction(0))
+  prove every vector: Vector {
+    every mass: Ratio {
+      if @has_mass(vector, index, mass) { (floor.form.value(vector) >= 0) == (mass.top >= 0) }
+    }
+  }
+
+  limit = @limit else return [floor]
+  ceiling = Constraint.at_most(taken, limit)
+  prove every vector: Vector {
+    every mass: Ratio {
+      if @has_mass(vector, index, mass) {
+        (ceiling.form.value(vector) >= 0) == mass.is_at_most(limit.value())
+      }
+    }
+  } by {
+    if vector.bottom > 0 {
+      ratio.equal_ratios_compare_alike(
+        mass,
+        Ratio { top: @unit.value() * vector.top(index), bottom: vector.bottom },
+        limit.value(),
+      )
+    }
+  }
+
+  [floor, ceiling]
+}
+
+// Returns the constraints that keep a weighted sum from `lowest` to `highest`.
+fn Problem.between(
+  self,
+  rates: [Fraction],
+  lowest: Fraction,
+  highest: Fraction,
+) -> List<Constraint> {
+  proved require @is_valid(), rates.size == @sources.size
+
+  claim all_fit(result, @sources.size)
+  claim @keeps_between(result, values(rates), lowest.value(), highest.value())
+
+  row = @row(rates)
+  scale = in_lowest_terms(row.scale, Nat.from_u64(1))
+  (low, high) = (lowest.mul(scale), highest.mul(scale))
+  (floor, ceiling) = (Constraint.at_least(row.form, low), Constraint.at_most(row.form, high))
+  prove every vector: Vector {
+    every recipe: Recipe {
+      if @locates(vector, recipe) {
+        sum = weighted(recipe.masses, values(rates))
+        (floor.form.value(vector) >= 0) == lowest.value().is_at_most(sum)
+          and (ceiling.form.value(vector) >= 0) == sum.is_at_most(highest.value())
+      }
+    }
+  } by {
+    if @locates(vector, recipe) {
+      sum = weighted(recipe.masses, values(rates))
+      row.compares_scaled(vector, sum, lowest.value(), scale.value(), low.value())
+      row.compares_scaled(vector, sum, highest.value(), scale.value(), high.value())
+    }
+  }
+
+  [floor, ceiling]
+}
+
 fn Problem.masses_at(self, point: Point) -> List<Fraction> {
+  proved require point.tops.size == @sources.size, point.bottom.value() > 0
+  proved require every top in point.value().tops { top >= 0 }
+
+  claim @locates(point.value(), recipe_of(result))
+
   var masses = List<Fraction>()
   for i, source in @sources {
+    invariant masses.size == i
+      and every j in 0..i { @sources[j].has_mass(point.value(), j, masses[j].value()) }
+
+    prove point.value().tops[i] == point.tops[i].magnitude.value()
     masses.push(in_lowest_terms(point.tops[i].magnitude.mul(source.unit), point.bottom.magnitude))
   }
 
@@ -131,24 +441,63 @@ data Row { form: Form, scale: Nat }
 
 // Returns the row that adds up each source's mass times its rate.
 fn Problem.row(self, rates: [Fraction]) -> Row {
+  proved require @is_valid(), rates.size == @sources.size
+
+  claim result.form.fits(@sources.size) and @measures(result, values(rates))
+  claim every axis: Vector {
+    every i in 0..rates.size {
+      if axis.is_axis(i) and values(rates)[i].top > 0 { result.form.value(axis) > 0 }
+    }
+  }
+
   var per_lot = List<Fraction>(), scale = Nat.from_u64(1)
   for i, source in @sources {
+    invariant per_lot.size == i and scale.value() > 0
+    invariant every j in 0..i { divides(per_lot[j].denominator.value(), scale.value()) }
+    invariant every j in 0..i {
+      @sources[j].has_lot_rate(rates[j].value(), per_lot[j].value())
+    }
+
     rate = in_lowest_terms(rates[i].numerator.mul(source.unit), rates[i].denominator)
     scale = common_multiple(scale, rate.denominator)
     per_lot.push(rate)
   }
 
-  factors = per_lot.map(rate => rate.numerator.mul(divide_exactly(scale, rate.denominator)))
-  Row { form: Form.of(factors), scale }
-}
+  var factors = List<Nat>()
+  for i, rate in per_lot {
+    invariant factors.size == i and @has_factors(factors, scale.value(), values(rates))
 
-fn Row.between(self, lowest: Fraction, highest: Fraction) -> List<Constraint> {
-  scale = in_lowest_terms(@scale, Nat.from_u64(1))
-  [Constraint.at_least(@form, lowest.mul(scale)), Constraint.at_most(@form, highest.mul(scale))]
+    factor = rate.numerator.mul(divide_exactly(scale, rate.denominator))
+    prove rate.value().equals(Ratio { top: factor.value(), bottom: scale.value() })
+    prove @sources[i].has_lot_rate(rates[i].value(), Ratio {
+      top: factor.value(),
+      bottom: scale.value(),
+    })
+
+    factors.push(factor)
+  }
+
+  row = Row { form: Form.of(factors), scale }
+  proof @factors_make_a_row(row, factors, values(rates))
+  row
 }
 
 fn weighted_sum(masses: [Fraction], rates: [Fraction]) -> Fraction {
+  proved require masses.size == rates.size
+
+  claim result.value().equals(weighted(values(masses), values(rates)))
+
   var sum = Fraction(0)
-  for i, mass in masses { sum = sum.add(mass.mul(rates[i])) }
+  for i, mass in masses {
+    invariant sum.value().equals(weighted(values(masses)[..i], values(rates)))
+
+    term = mass.mul(rates[i])
+    spec (before, exact) =
+      (weighted(values(masses)[..i], values(rates)), mass.value().times(rates[i].value()))
+    prove weighted(values(masses)[..i + 1], values(rates)) == before.plus(exact)
+    proof ratio.equal_terms_have_equal_sums(sum.value(), before, term.value(), exact)
+    sum = sum.add(term)
+  }
+
   sum
 }

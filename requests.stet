@@ -1,7 +1,7 @@
 // What's asked of a batch, and what a right answer is, in the terms that the claims use. None of
 // this is compiled.
 
-part proofs/recipes_exist
+part proofs/recipes_exist, proofs/like_requests
 
 import ./ratio { Ratio }
 

@@ -129,8 +129,9 @@ data Cone { apex: Point, edges: List<Point> }
 fn most_broken(constraints: [Constraint], point: Point) -> Size? {
   proved require every constraint in constraints { constraint.form.fits(point.tops.size) }
 
+  claim if result is some(worst) { worst < constraints.size }
   claim if result is some(worst) {
-    worst < constraints.size and constraints[worst].form.value(point.value()) < 0
+    constraints[worst].form.value(point.value()) < 0
   } else {
     meets_all(point.value(), constraints)
   }

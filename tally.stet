@@ -227,6 +227,18 @@ pub proof fn Tally.total_covers(self, components: [C]) {
   counts_by_entry(self, components)
 }
 
+pub proof fn Tally.more_components_count_more(self, components: [C], more: [C]) {
+  claim 0 <= @count_among(components) <= @count_among(components + more) <= @total.value()
+
+  @total_covers(components)
+  @total_covers(components + more)
+  if more.size > 0 {
+    earlier = more[..more.size - 1]
+    @more_components_count_more(components, earlier)
+    prove (components + more)[..components.size + earlier.size] == components + earlier
+  }
+}
+
 proof fn counts_by_entry<C: Key + Copy + Owned>(tally: Tally<C>, components: [C]) {
   claim tally.count_among(components)
     == tally.counts.entry_list()

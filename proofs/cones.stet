@@ -122,8 +122,16 @@ proof fn mixes_lead_up(mix: [Int], factor: Int, a_factor: Int, a: [Int], b_facto
   }
 }
 
-pub proof fn zeros_lead_up(numbers: [Int]) {
+proof fn zeros_lead_up(numbers: [Int]) {
   claim if every number in numbers { number == 0 } { leads_up(numbers) }
+}
+
+pub proof fn first_difference_is_up(numbers: [Int], index: Int) {
+  require leads_up(numbers), 0 <= index < numbers.size, every i in 0..index { numbers[i] == 0 }
+
+  claim numbers[index] >= 0
+
+  if index > 0 { first_difference_is_up(numbers[1..], index - 1) }
 }
 
 proof fn opposites_lead_up(a: [Int], b: [Int]) {

@@ -152,3 +152,49 @@ pub proof fn Request.fewer_targets_are_easier(self, fewer: Int, more: Int) {
     if @allows(recipe, more) { @allows(recipe, fewer) }
   }
 }
+
+pub proof fn Request.allows_with_no_targets(self, recipe: Recipe) {
+  claim @allows(recipe, 0)
+    == (@can_supply(recipe) and weighted(recipe.masses, @counted).is_between(@mass, @mass))
+}
+
+pub proof fn Request.allows_one_more(self, recipe: Recipe, index: Int) {
+  require 0 <= index < @ranges.size
+
+  claim @allows(recipe, index + 1)
+    == (@allows(recipe, index)
+      and @has_share(recipe, index, @ranges[index].lowest, @ranges[index].highest))
+}
+
+// If each rate is the sum of two others with the same bottom, so is the weighted sum.
+pub proof fn weighted_splits(masses: [Ratio], whole: [Ratio], part: [Ratio], rest: [Ratio]) {
+  require whole.size >= masses.size, part.size == whole.size, rest.size == whole.size
+  require every i in 0..whole.size { whole[i].splits_into(part[i], rest[i]) }
+
+  claim weighted(masses, whole).splits_into(weighted(masses, part), weighted(masses, rest))
+
+  if masses.size > 0 {
+    last = masses.size - 1
+    weighted_splits(masses[..last], whole, part, rest)
+    prove whole[last].splits_into(part[last], rest[last])
+  }
+}
+
+pub proof fn weighted_adds_a_term(
+  masses: [Ratio],
+  rates: [Ratio],
+  index: Int,
+  before: Ratio,
+  term: Ratio,
+  sum: Ratio,
+) {
+  require 0 <= index < masses.size, rates.size == masses.size, sum.equals(before.plus(term))
+  require before.equals(weighted(masses[..index], rates)),
+    term.equals(masses[index].times(rates[index]))
+
+  claim sum.equals(weighted(masses[..index + 1], rates))
+
+  (earlier, exact) = (weighted(masses[..index], rates), masses[index].times(rates[index]))
+  prove weighted(masses[..index + 1], rates) == earlier.plus(exact)
+  ratio.equal_terms_have_equal_sums(before, earlier, term, exact)
+}

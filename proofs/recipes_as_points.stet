@@ -307,11 +307,16 @@ proof fn Source.lots_times_rate(
 }
 
 proof fn dot_on_an_axis(factors: [Nat], axis: Vector, index: Size) {
-  require axis.is_axis(index)
+  require axis.is_axis(index), factors.size <= Size.max_items()
 
   claim dot(factors, axis) == if index < factors.size { factors[index].value() } else { 0 }
 
-  if factors.size > 0 { dot_on_an_axis(factors[..factors.size - 1], axis, index) }
+  // Without these steps, the proof can fail in a program that imports the package.
+  if factors.size > 0 {
+    last = factors.size - 1
+    dot_on_an_axis(factors[..last], axis, index)
+    prove axis.top(last) == if last == index { 1 } else { 0 }
+  }
 }
 
 proof fn Problem.factors_make_a_row(self, row: Row, factors: [Nat], rates: [Ratio]) {

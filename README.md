@@ -1,5 +1,5 @@
 # mixtures
-A Stet package for amounts of mixed material, such as paint, feed, soil or drinks. It pours, portions, separates and dilutes them, and works out how much of one mixture brings another to a target share. Masses are exact fractions of any size, so nothing is rounded until you ask to show it.
+A Stet package for amounts of mixed material, such as paint, feed, soil or drinks. It pours, portions, separates and dilutes them, works out how much of one mixture brings another to a target share, and plans the cheapest batch from several stocks. Masses are exact fractions of any size, so nothing is rounded until you ask to show it.
 
 Add it to your project with `stet add PATH_TO_THIS_FOLDER local/mixtures`.
 
@@ -42,12 +42,56 @@ demo/main.stet is a longer example, which `stet run demo/main.stet` builds and r
 | `addition_for(component, target, additive, leaving_out, supply)` | Returns the amount of `additive` that gives the target share, as a mixture to pour in. |
 | `reach(component, additive, leaving_out, supply)` | Returns the range of targets that `addition_for` accepts. |
 | `dilute(component, target, solvent)` | Adds a pure solvent until the component has the target share, and returns the mass added. |
+| `plan_batch(mass, stocks, targets, leaving_out)` | Returns the cheapest way to make a batch that meets several targets. See below. |
 
 `leaving_out` and `supply` are optional. An additive counts as a recipe that you can have any amount of, unless you pass `supply: :on_hand`.
 
 A target that can't be reached fails with `Unreachable`. Its `reach` runs from the `current` share to a `limit`, which may be higher or lower, and `includes_limit` says whether the limit itself can be reached. A mixture that's empty, or all left out, has no share to adjust, and fails with `NoShare`. Any amount of the additive would give it the additive's own share, which is the refusal's `reachable`. That's none if the additive is empty or all left out too.
 
 Mixtures are values, so `pour` doesn't empty its argument. To move material, pour in what you take, as the example does.
+
+## Planning a batch
+```stet
+import local/mixtures { Mixture, Stock, Target, UnmetTarget, plan_batch }
+
+type Part = protein | fat | water | starch
+
+fn main() {
+  corn = Mixture<Part>.of([(:protein, "8"), (:fat, "4"), (:water, "12"), (:starch, "76")])
+  soy = Mixture<Part>.of([(:protein, "48"), (:fat, "2"), (:water, "10"), (:starch, "40")])
+  barley = Mixture<Part>.of([(:protein, "48"), (:fat, "8"), (:water, "48"), (:starch, "296")])
+
+  // There's any amount of corn and soy, but only these 400 kg of barley.
+  stocks = [Stock(corn, price: "0.2"), Stock(soy, price: "0.5"), Stock(barley, "0.21", :on_hand)]
+  protein = Target<Part>.at_least([:protein], "16%")
+  fat = Target<Part>.between([:fat], "2.5%", "5%")
+
+  plan = plan_batch("1000", stocks, [protein, fat])
+  Console.print("take {plan.masses} for {plan.cost}")  // take [440, 160, 400] for 252
+  Console.print("{plan.batch}")  // protein: 160, fat: 28.8, water: 116.8, starch: 694.4
+
+  rich = Target<Part>.exactly([:fat], "5%")
+  _ = plan_batch("1000", stocks, [protein, rich]) catch UnmetTarget(refusal) {
+    Console.print("fat can be {refusal.lowest} to {refusal.highest}")  // fat can be 2% to 3.6%
+  }
+}
+```
+
+- `Stock(mixture, price, supply)` has a price for a unit of its whole mass, which is 0 unless you give one. It's unlimited unless you pass `:on_hand`. A stock that's listed twice counts as two.
+- `Target.between(components, lowest, highest)` allows both ends, and there are also `exactly`, `at_least` and `at_most`. The components' masses count together, and one that's named twice counts once. Targets may overlap or repeat, and there may be none.
+- The components in `leaving_out` count neither in the batch's mass nor in any share, so `leaving_out: [:water]` plans on dry matter. They still come along with the stocks, and are paid for. A stock that's empty or wholly left out is never used.
+
+The `Plan` has the whole `masses` to take, one for each stock in your order, the finished `batch` and its `cost`. Planning changes no stock. Among equally cheap plans, it takes as much as it can of the first stock, then of the second, and so on. So without prices, the list is an order of preference.
+
+It fails with the first of these that applies:
+
+| Refusal | Why | What it has |
+|-|-|-|
+| `NoMass` | The batch's mass is 0. | |
+| `NotEnoughStock` | The stocks can't make up the mass. | The mass that's `wanted` and the mass that's `available`, without the left-out components. |
+| `UnmetTarget` | A target can't be met together with those before it. That includes one whose lowest share is above its highest. | The first such target's `index`, which counts from 0, though the message counts from 1. The `lowest` and `highest` share that it can have while the earlier ones are met, both of which can be reached. |
+
+With 40 stocks, 20 targets and figures of up to four digits, the slowest plan or refusal in test/mill.stet takes about 0.3 s. Longer numbers take longer: if each mass is a quotient with its own four-digit denominator, it can take 2 s. Memory grows with the square of the number of stocks, and time can grow with its cube. Emptying 300 bins took 0.3 s, and 1,000 took 10 s.
 
 ## Numbers
 A `Mass` is a `Fraction`, which is 0 or more, in any unit that you keep to. A `Share` runs from 0 to 1.
@@ -73,6 +117,9 @@ A mixture keeps its masses over one denominator, so many different denominators 
 - `take_mass` fails exactly when there's too little, and then reports the mass that was wanted and the mass that there is. A failed `take_mass` or `dilute` changes nothing.
 - Pouring in a suggested addition, or diluting, gives exactly the target. An addition is a multiple of the additive, and with `:on_hand` is no more than there is. Diluting adds only the solvent, in the mass that it returns. If the target is met already, both add nothing.
 - `addition_for` and `dilute` fail with `NoShare` exactly when there's no share to adjust, and its `reachable` is exactly what some amount gives. Otherwise they refuse a target exactly when no amount of the additive or solvent gives it, and the refusal has that target. Its range, like the one from `reach`, starts at the mixture's own share and has exactly the shares that some amount gives, and `includes_limit` is true just when its limit is one of them.
+- A plan's batch is exactly what its masses of the stocks make. It has the mass that was asked for and meets every target, and the cost is the sum of those masses times their prices. The plan takes no more than is on hand, and nothing from a stock that's empty or wholly left out.
+- No other masses of the stocks that meet the request cost less. Any that cost the same take less of the first stock where they differ.
+- A batch with some mass is refused exactly when no masses of the stocks meet the request, and with the first refusal that applies. `NotEnoughStock` has the mass wanted and all that there is. `UnmetTarget` names the first target that can't be met with those before it. Every batch that meets those gives it a share in the refusal's range, and some batch gives each end.
 - `masses` lists each component that's present once, with its exact mass. `shares` lists the same ones in the same order, apart from those that are left out, each with its exact share.
 - Two mixtures are `==` exactly when each component has the same mass in both. Fractions and shares are always in lowest terms, and are `==` exactly when their values are equal.
 - `Mixture.of`, `mass_of`, `total`, `share_of` and the arithmetic on fractions are exact.
@@ -84,10 +131,11 @@ A mixture keeps its masses over one denominator, so many different denominators 
 - Each call is proved for the component types that this folder uses it with, which are Int, Text, Bool, some variants and a record. To rely on a claim for your own type, put a claim on your function that makes the call, as test/imported.sh does. The prover then searches again for that type, and isn't certain to succeed.
 
 ### What's only tested
+- That planning ends, and how soon. The proofs say that whatever it returns is right. simplex.stet explains why repeats and ties can't make it go around in circles.
 - That the order of `masses` is the order in which the components were added.
 - What reading, printing and rounding give, for numbers, mixtures, ranges and refusals.
 - That a number reads back from its text or its bytes.
 - Speed, and that the numbers don't grow when a portion or a separation is poured back.
-- That a program which imports the package still proves. test/examples.sh tries the example above and the demo, and compares what the example prints with its comments.
+- That a program which imports the package still proves. test/examples.sh tries the examples above and the demo, and compares what each example prints with its comments.
 
-tests/model.tests compares the package with a plain model, on generated steps and on every small pair of mixtures.
+tests/model.tests compares the package with a plain model, on generated steps and on every small pair of mixtures. tests/planning_model.tests compares plans and refusals with a search of every corner.

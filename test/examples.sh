@@ -11,13 +11,18 @@ mkdir src
 head -n 1 "$package/package.stet" > package.stet
 stet add "$package" local/mixtures
 
-echo "README.md's example, whose comments say what it prints"
-sed -n '/^```stet$/,/^```$/p' "$package/README.md" | grep -v '^```' > src/main.stet
-sed -n 's|.*Console\.print(.*)  // ||p' src/main.stet > expected.txt
-test -s expected.txt
-stet prove
-stet run src/main.stet > printed.txt
-diff expected.txt printed.txt
+for example in $(seq "$(grep -c '^```stet$' "$package/README.md")"); do
+  echo "README.md's example $example, whose comments say what it prints"
+  awk -v wanted="$example" '/^```/ { inside = $0 == "```stet" && ++seen == wanted; next } inside' \
+    "$package/README.md" > src/main.stet
+  sed -n 's|.*Console\.print(.*)  // ||p' src/main.stet > expected.txt
+  test -s expected.txt
+  stet prove
+  stet run src/main.stet > printed.txt
+  diff expected.txt printed.txt
+done
+
+test "$example" -ge 2
 
 echo "The demo, which makes most of the calls"
 sed 's|^import mixtures|import local/mixtures|' "$package/demo/main.stet" > src/main.stet

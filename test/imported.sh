@@ -12,7 +12,7 @@ head -n 1 "$package/package.stet" > package.stet
 stet add "$package" local/mixtures
 
 cat > src/main.stet <<'PROGRAM'
-import local/mixtures { Mass, Mixture, Share }
+import local/mixtures { Mass, Mixture, Share, Stock, Target, plan_batch }
 
 data Pigment { name: Text, lot: Int }
 
@@ -35,6 +35,12 @@ fn label(can: Mixture<Pigment>) -> List<(Pigment, Share)> {
   can.shares()
 }
 
+fn mix_to_order(mass: Mass, stocks: [Stock<Pigment>], target: Target<Pigment>) -> Mixture<Pigment> {
+  claim if succeeds { result.meets(target, []) }
+
+  plan_batch(mass, stocks, [target]).batch
+}
+
 // The prover searches differently for each component type. Here, true is active and false is inert.
 fn top_up(edit tank: Mixture<Bool>, delivery: Mixture<Bool>) {
   claim tank.is_sum_of(old tank, delivery)
@@ -49,8 +55,9 @@ fn main() {
   var paint = Mixture<Pigment>.of([(white, "9")])
   tint(edit paint, blue, "10%", Mixture.of([(blue, "1")]))
   can = fill_can(edit paint, "5")
-  Console.print("{can.masses().size} {label(can).size} {can == paint}")
+  order = mix_to_order("2", [Stock(can)], Target.at_least([blue], "10%"))
+  Console.print("{can.masses().size} {label(can).size} {can == paint} {order.total()}")
 }
 PROGRAM
 stet prove
-test "$(stet run src/main.stet)" = "2 2 true"
+test "$(stet run src/main.stet)" = "2 2 true 2"

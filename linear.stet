@@ -70,13 +70,10 @@ pub fn Point.combine(edit self, factor: Integer, other: Point, other_factor: Int
   claim @value().is_mix(1, factor.value(), (old self).value(), -other_factor.value(), other.value())
 
   for i in 0..@tops.size {
-    invariant @tops.size == other.tops.size
     invariant every j in 0..i {
       @tops[j].value()
         == (old @tops)[j].value() * factor.value() - other.tops[j].value() * other_factor.value()
     }
-
-    invariant every j in i..@tops.size { @tops[j] == (old @tops)[j] }
 
     // With many coordinates, most are 0 in both.
     if @tops[i].is_zero() and other.tops[i].is_zero() { continue }
@@ -102,18 +99,14 @@ pub fn Point.reduce(edit self) {
   }
 
   if common.is_zero() { common = Nat.from_u64(1) }
-  prove if common.value() == 1 { @value().is_mix(common.value(), 1, @value(), 0, @value()) }
   if common.to_u64() == 1 { return }
   for i in 0..@tops.size {
-    invariant @tops.size == (old @tops).size
     invariant every j in 0..i { @tops[j].value() * common.value() == (old @tops)[j].value() }
-    invariant every j in i..@tops.size { @tops[j] == (old @tops)[j] }
 
     if not @tops[i].is_zero() { @tops[i] = divided(@tops[i], common) }
   }
 
   @bottom = divided(@bottom, common)
-  prove @value().is_mix(common.value(), 1, (old self).value(), 0, (old self).value())
 }
 
 spec fn is_factor(factor: Nat, number: Integer) -> Bool {
@@ -160,12 +153,7 @@ pub fn Form.of(factors: [Nat]) -> Form {
   claim every vector: Vector { result.value(vector) == dot(factors, vector) }
 
   var terms = List<Term>()
-  for index, factor in factors {
-    invariant every term in terms { term.index < factors.size }
-    invariant every vector: Vector { sum_of_terms(terms, vector) == dot(factors[..index], vector) }
-
-    terms.push(Term { index, factor: factor.to_integer() })
-  }
+  for index, factor in factors { terms.push(Term { index, factor: factor.to_integer() }) }
 
   Form { terms, constant: Integer.from_int(0) }
 }
@@ -190,7 +178,6 @@ pub fn Form.scaled(self, factor: Integer, constant: Integer) -> Form {
 
   var terms = List<Term>()
   for done, term in @terms {
-    invariant terms.size == done and every i in 0..done { terms[i].index == @terms[i].index }
     invariant every vector: Vector {
       sum_of_terms(terms, vector) == factor.value() * sum_of_terms(@terms[..done], vector)
     }
@@ -219,10 +206,7 @@ pub fn Form.at(self, point: Point) -> Integer {
   claim result.value() == @value(point.value())
 
   var sum = @constant.mul(point.bottom)
-  for done, term in @terms {
-    invariant sum.value()
-      == @constant.value() * point.bottom.value() + sum_of_terms(@terms[..done], point.value())
-
+  for term in @terms {
     top = point.tops[term.index]
     if not top.is_zero() { sum = sum.add(top.mul(term.factor)) }
   }

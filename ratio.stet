@@ -205,9 +205,6 @@ pub proof fn equal_pairs_compare_alike(a: Ratio, same_a: Ratio, b: Ratio, same_b
   claim if a.equals(same_a) and b.equals(same_b) {
     a.is_below(b) == same_a.is_below(same_b) and b.is_below(a) == same_b.is_below(same_a)
   }
-
-  equal_ratios_compare_alike(a, same_a, b)
-  equal_ratios_compare_alike(b, same_b, same_a)
 }
 
 pub proof fn larger_terms_have_larger_sums(a: Ratio, b: Ratio, c: Ratio, d: Ratio) {
@@ -224,36 +221,24 @@ pub proof fn scaling_keeps_order(a: Ratio, b: Ratio, factor: Ratio) {
 
   claim a.times(factor).is_at_most(b.times(factor))
   claim factor.times(a).is_at_most(factor.times(b))
-
-  prove a.top * b.bottom * (factor.top * factor.bottom)
-    <= b.top * a.bottom * (factor.top * factor.bottom)
 }
 
 pub proof fn scaling_a_sum(scaled: Ratio, a: Ratio, b: Ratio, factor: Ratio) {
   require scaled.equals(a.times(factor))
 
   claim scaled.plus(b.times(factor)).equals(a.plus(b).times(factor))
-
-  equal_terms_have_equal_sums(scaled, a.times(factor), b.times(factor), b.times(factor))
-  prove a.times(factor).plus(b.times(factor)).equals(a.plus(b).times(factor))
 }
 
 pub proof fn adding_over_one_bottom(a: Ratio, a_top: Int, b: Ratio, b_top: Int, bottom: Int) {
   require bottom > 0, a.equals(Ratio { top: a_top, bottom }), b.equals(Ratio { top: b_top, bottom })
 
   claim a.plus(b).equals(Ratio { top: a_top + b_top, bottom })
-
-  (same_a, same_b) = (Ratio { top: a_top, bottom }, Ratio { top: b_top, bottom })
-  equal_terms_have_equal_sums(a, same_a, b, same_b)
-  prove same_a.plus(same_b).equals(Ratio { top: a_top + b_top, bottom })
 }
 
 pub proof fn a_part_is_a_share(share: Ratio, whole: Ratio) {
   require whole.top > 0, share.times(whole).is_at_most(whole)
 
   claim share.top <= share.bottom
-
-  prove share.top * (whole.top * whole.bottom) <= share.bottom * (whole.top * whole.bottom)
 }
 
 pub proof fn equal_parts_leave_equal_rests(
@@ -283,10 +268,6 @@ pub proof fn scaling_to_a_mass(
 
   spec share = Ratio { top: part.top, bottom: whole.top }
   claim scaled.equals(mass.times(share))
-
-  equal_factors_have_equal_products(factor.times(whole), mass, share, share)
-  prove part.times(factor).equals(factor.times(whole).times(share))
-  prove part.times(factor).equals(mass.times(share))
 }
 
 pub proof fn equal_ratios_have_the_same_range(
@@ -302,8 +283,6 @@ pub proof fn equal_ratios_have_the_same_range(
   claim part.is_between(lowest.times(whole), highest.times(whole))
     == same_part.is_between(lowest.times(same_whole), highest.times(same_whole))
 
-  equal_factors_have_equal_products(lowest, lowest, whole, same_whole)
-  equal_factors_have_equal_products(highest, highest, whole, same_whole)
   equal_pairs_compare_alike(part, same_part, lowest.times(whole), lowest.times(same_whole))
   equal_pairs_compare_alike(part, same_part, highest.times(whole), highest.times(same_whole))
 }

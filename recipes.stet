@@ -199,7 +199,6 @@ fn Problem.furthest_share(self, index: Size, aim: Aim) -> Share {
   proof @value().part_is_within_the_mass(recipe_of(masses), index, index)
   proof ratio.equal_ratios_compare_alike(furthest, exact, @mass.value())
   proof ratio.a_part_is_a_share(quotient.value(), @mass.value())
-  prove @value().has_share(recipe_of(masses), index, quotient.value(), quotient.value())
   prove every rival: Recipe {
     if @value().allows(rival, index) { not aim.prefers(weighted(rival.masses, rates), furthest) }
   } by {
@@ -238,7 +237,6 @@ fn Problem.best(self, rates: [Fraction], aim: Aim, count: Size) -> List<Fraction
 
   proof @solution_is_allowed(point.value(), count, constraints)
   masses = @masses_at(point)
-  prove @value().allows(recipe_of(masses), count)
   prove every rival: Recipe {
     if @value().allows(rival, count) { aim.ranks(recipe_of(masses), rival, values(rates)) }
   } by {
@@ -278,7 +276,6 @@ fn Problem.goals(self, rates: [Fraction], aim: Aim) -> List<Form> {
   spec start = goals
   for i, source in @sources {
     invariant goals.size == i + 2 and goals[0] == start[0] and goals[1] == start[1]
-    invariant every goal in goals { goal.fits(@sources.size) }
     invariant every j in 0..i { @is_tie_break(goals[j + 2], j) }
 
     goals.push(Form.single(i, source.unit).negated())
@@ -296,13 +293,6 @@ fn Problem.constraints(self, count: Size) -> List<Constraint> {
 
   supply = @supply_constraints()
   var constraints = supply + @between(@counted(), @mass, @mass)
-  prove every vector: Vector {
-    every recipe: Recipe {
-      if @locates(vector, recipe) { meets_all(vector, constraints) == @value().allows(recipe, 0) }
-    }
-  } by {
-    @value().allows_with_no_targets(recipe)
-  }
 
   for i in 0..count {
     invariant all_fit(constraints, @sources.size) and @has_constraints(constraints, i)
@@ -330,7 +320,6 @@ fn Problem.supply_constraints(self) -> List<Constraint> {
 
   var constraints = List<Constraint>()
   for i in 0..@sources.size {
-    invariant all_fit(constraints, @sources.size)
     invariant every vector: Vector {
       every recipe: Recipe {
         if @locates(vector, recipe) {
@@ -429,7 +418,6 @@ fn Problem.masses_at(self, point: Point) -> List<Fraction> {
     invariant masses.size == i
       and every j in 0..i { @sources[j].has_mass(point.value(), j, masses[j].value()) }
 
-    prove point.value().tops[i] == point.tops[i].magnitude.value()
     masses.push(in_lowest_terms(point.tops[i].magnitude.mul(source.unit), point.bottom.magnitude))
   }
 

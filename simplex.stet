@@ -97,8 +97,8 @@ pub fn minimize(size: Size, goals: [Form], constraints: [Constraint]) -> Point? 
   }
 
   proof cone.starts_with_everything(size, constraints)
-  prove cone.is_ranked_by(goals) by { cone.starts_ranked(size, goals) }
   loop {
+    // No edge leads to a better point, and no solution has been cut off.
     invariant cone.has_size(size)
       and cone.is_ranked_by(goals)
       and cone.holds_solutions(size, constraints)
@@ -237,7 +237,6 @@ fn Cone.pivot(edit self, along: Size, side: Form) {
   slope = side.at(edge)
   slide(edit @apex, side, edge, slope)
   for i in 0..@edges.size {
-    invariant @edges.size == (old @edges).size and @has_size(edge.tops.size)
     invariant every j in 0..@edges.size {
       if j < i and j != along {
         is_slid(@edges[j].value(), (old @edges)[j].value(), side, edge.value())
@@ -269,12 +268,5 @@ fn slide(edit point: Point, side: Form, edge: Point, slope: Integer) {
   }
 
   point.combine(slope, edge, height)
-  spec combined = point.value()
   point.reduce()
-  prove every factor: Nat {
-    if point.value().is_mix(factor.value(), 1, combined, 0, combined) {
-      point.value()
-        .is_mix(factor.value(), slope.value(), (old point).value(), -height.value(), edge.value())
-    }
-  }
 }

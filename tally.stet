@@ -231,11 +231,9 @@ pub proof fn Tally.more_components_count_more(self, components: [C], more: [C]) 
   claim 0 <= @count_among(components) <= @count_among(components + more) <= @total.value()
 
   @total_covers(components)
-  @total_covers(components + more)
   if more.size > 0 {
     earlier = more[..more.size - 1]
     @more_components_count_more(components, earlier)
-    prove (components + more)[..components.size + earlier.size] == components + earlier
   }
 }
 

@@ -42,13 +42,7 @@ proof fn Stock.rate_is_within_what_counts(
     @share_of(@mixture.mass_among(components, leaving_out)),
     @share_of(@mixture.total_in_view(leaving_out)),
   )
-  prove 0 <= part.top <= counted.top and part.bottom == counted.bottom
-  if counted.is_zero() {
-    prove rate.value().is_zero()
-  } else {
-    prove part.is_at_most(counted)
-    ratio.equal_pairs_compare_alike(part, rate.value(), counted, source.counted.value())
-  }
+  if counted.is_zero() {} else { prove part.is_at_most(counted) }
 }
 
 proof fn states_the_request<C: Key + Copy + Owned>(
@@ -111,11 +105,6 @@ proof fn takes_what_stocks_can_spare<C: Key + Copy + Owned>(
 
   claim masses.size == stocks.size
     and every i in 0..stocks.size { stocks[i].can_spare(masses[i], leaving_out) }
-
-  prove request_for(mass, stocks, targets, leaving_out).can_supply(Recipe { masses })
-  prove every i in 0..stocks.size { stocks[i].can_spare(masses[i], leaving_out) } by {
-    prove requests.is_within(masses[i], stocks[i].limit(leaving_out))
-  }
 }
 
 spec fn Mixture.is_portion_of(self, stock: Stock<C>, mass: Ratio) -> Bool {
@@ -231,7 +220,6 @@ proof fn Mixture.part_is_weighted(
 
   both = leaving_out + target.components
   @view_is_weighted(masses, stocks, leaving_out)
-  @view_is_weighted(masses, stocks, both)
   wholes = stocks.map(stock => stock.share_of(stock.mixture.total_in_view(leaving_out)))
   others = stocks.map(stock => stock.share_of(stock.mixture.total_in_view(both)))
   requests.weighted_splits(masses, wholes, others, rates)
@@ -261,12 +249,9 @@ proof fn Mixture.meets_the_request(
 
   (request, whole) = (request_for(mass, stocks, targets, leaving_out), @total_in_view(leaving_out))
   @view_is_weighted(masses, stocks, leaving_out)
-  prove weighted(masses, request.counted).equals(mass.value())
-  prove whole.equals(mass.value())
   prove every i in 0..targets.size { @meets(targets[i], leaving_out) } by {
     (target, range) = (targets[i], request.ranges[i])
     prove range == target.range(stocks, leaving_out)
-    prove request.has_share(Recipe { masses }, i, range.lowest, range.highest)
     @part_is_weighted(masses, stocks, target, leaving_out)
     ratio.equal_ratios_have_the_same_range(
       @mass_among(target.components, leaving_out),

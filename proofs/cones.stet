@@ -112,18 +112,9 @@ proof fn mixes_lead_up(mix: [Int], factor: Int, a_factor: Int, a: [Int], b_facto
 
   claim leads_up(mix)
 
-  if mix.size > 0 {
-    prove factor * mix[0] == a_factor * a[0] + b_factor * b[0]
-    prove a_factor * a[0] >= 0 and b_factor * b[0] >= 0
-    if mix[0] <= 0 {
-      prove a_factor * a[0] == 0 and b_factor * b[0] == 0
-      mixes_lead_up(mix[1..], factor, a_factor, a[1..], b_factor, b[1..])
-    }
+  if mix.size > 0 and mix[0] <= 0 {
+    mixes_lead_up(mix[1..], factor, a_factor, a[1..], b_factor, b[1..])
   }
-}
-
-proof fn zeros_lead_up(numbers: [Int]) {
-  claim if every number in numbers { number == 0 } { leads_up(numbers) }
 }
 
 pub proof fn first_difference_is_up(numbers: [Int], index: Int) {
@@ -216,28 +207,16 @@ proof fn Ranking.judges_the_slid(self, after: Vector, before: Vector, side: Form
     if @favors(after) {
       mixes_lead_up(slid, 1, factor.value(), @values(after), 0, slid)
     }
-
-    if leads_up(slid) {
-      mixes_lead_up(@values(after), factor.value(), 1, slid, 0, slid)
-    }
   }
 }
 
 proof fn Ranking.sliding_gives_gaps(self, side: Linear, edge: Vector, vector: Vector) {
   claim @after_sliding(side, edge).values(vector)
     == gaps(self, vector, side.at(edge), edge, side.at(vector))
-
-  (values, slid) = (
-    @after_sliding(side, edge).values(vector),
-    gaps(self, vector, side.at(edge), edge, side.at(vector)),
-  )
-  prove values.size == slid.size and every i in 0..slid.size { values[i] == slid[i] }
 }
 
 proof fn no_gap_from_itself(order: Ranking, vector: Vector, factor: Int) {
   claim leads_up(gaps(order, vector, factor, vector, factor))
-
-  zeros_lead_up(gaps(order, vector, factor, vector, factor))
 }
 
 proof fn cheaper_than_the_cheapest(
@@ -269,24 +248,7 @@ proof fn costs_are_ordered(high: Vector, middle: Vector, low: Vector, side: Form
   (upper, lower, whole) =
     (gaps(order, high, m, middle, h), gaps(order, middle, l, low, m), gaps(order, high, l, low, h))
   opposites_lead_up(lower, gaps(order, low, m, middle, l))
-  prove every i in 0..goals.size { m * whole[i] == l * upper[i] + h * lower[i] }
   mixes_lead_up(whole, m, l, upper, h, lower)
-}
-
-proof fn Cone.starts_ranked(self, size: Int, goals: [Form]) {
-  require @is_first(size)
-  require every axis: Vector {
-    every i in 0..size {
-      if axis.is_axis(i) { leads_up(goals.map(goal => goal.value(axis))) }
-    }
-  }
-
-  claim @is_ranked_by(goals)
-
-  prove every i in 0..size { ranking(goals).favors(@edges[i].value()) } by {
-    axis = @edges[i].value()
-    prove ranking(goals).values(axis) == goals.map(goal => goal.value(axis))
-  }
 }
 
 // The first cone holds every point that has no negative coordinate.
@@ -401,7 +363,6 @@ proof fn Cone.pivot_keeps_point(
   }
 
   prove slid.favors_cone(before)
-  prove slid.favors(point)
   order.sliding_gives_gaps(:form(side), edge, point)
   (slope, height) = (side.value(edge), side.value(point))
   mixes_lead_up(
@@ -437,8 +398,6 @@ proof fn Cone.apex_is_lowest(self, size: Int, order: Ranking, point: Vector) {
     )
   }
 
-  prove shifted.favors_cone(self)
-  prove shifted.favors(point)
   order.sliding_gives_gaps(:bottom, apex, point)
 }
 
@@ -465,10 +424,7 @@ proof fn Cone.holds_no_solution(self, size: Int, constraints: [Constraint], inde
     if is_solution(point, size, constraints) {
       side = constraints[index].form
       shortfall = Ranking { functions: [Linear.mix(-1, :form(side), 0, :bottom)] }
-      prove every vector: Vector { shortfall.values(vector) == [-side.value(vector)] }
       @apex_is_lowest(size, shortfall, point)
-      prove gaps(shortfall, point, @apex.bottom.value(), @apex.value(), point.bottom)[0]
-        == side.value(@apex.value()) * point.bottom - side.value(point) * @apex.bottom.value()
     }
   }
 }

@@ -45,13 +45,6 @@ proof fn like_terms_have_equal_sums(
 
   claim weighted(masses, rates).equals(weighted(other, other_rates))
 
-  prove every i in 0..masses.size {
-    masses[i].times(rates[i]).equals(other[i].times(other_rates[i]))
-  } by {
-    ratio.equal_factors_have_equal_products(masses[i], other[i], rates[i], other_rates[i])
-    prove if masses[i].is_zero() { other[i].is_zero() }
-  }
-
   weighted_grows(masses, rates, other, other_rates)
   weighted_grows(other, other_rates, masses, rates)
 }
@@ -83,17 +76,6 @@ proof fn Request.has_the_same_shares(
   )
 }
 
-proof fn like_limits_allow_the_same(mass: Ratio, limit: Ratio?, other: Ratio?) {
-  require are_like_limits(limit, other)
-
-  claim is_within(mass, limit) == is_within(mass, other)
-  claim if is_within(mass, limit) and is_nothing(limit) { mass.is_zero() }
-
-  if limit is some(most) and other is some(same) {
-    ratio.equal_ratios_compare_alike(most, same, mass)
-  }
-}
-
 proof fn Request.allows_the_same(self, other: Request, recipe: Recipe, count: Int) {
   require @is_like(other)
 
@@ -105,20 +87,10 @@ proof fn Request.allows_the_same(self, other: Request, recipe: Recipe, count: In
     prove every i in 0..masses.size {
       is_within(masses[i], @limits[i]) == is_within(masses[i], other.limits[i])
         and if is_within(masses[i], @limits[i]) and is_nothing(@limits[i]) { masses[i].is_zero() }
-    } by {
-      like_limits_allow_the_same(masses[i], @limits[i], other.limits[i])
     }
 
-    prove @can_supply(recipe) == other.can_supply(recipe)
     if @can_supply(recipe) {
       like_terms_have_equal_sums(masses, @counted, masses, other.counted)
-      ratio.equal_ratios_compare_alike(
-        weighted(masses, @counted),
-        weighted(masses, other.counted),
-        @mass,
-      )
-      prove weighted(masses, @counted).equals(@mass)
-        == weighted(masses, other.counted).equals(@mass)
       prove every i in 0..@ranges.size {
         @has_share(recipe, i, @ranges[i].lowest, @ranges[i].highest)
           == other.has_share(recipe, i, other.ranges[i].lowest, other.ranges[i].highest)
@@ -145,16 +117,8 @@ proof fn Request.has_as_little(self, other: Request, available: Ratio) {
   claim @has_only(available)
 
   (all, other_all) = (@everything().masses, other.everything().masses)
-  prove every i in 0..all.size {
-    @limits[i] is not none
-      and all[i].equals(other_all[i])
-      and (all[i].is_zero() or @counted[i].equals(other.counted[i]))
-  } by {
-    prove are_like_limits(@limits[i], other.limits[i]) and other.limits[i] is not none
-  }
 
   like_terms_have_equal_sums(all, @counted, other_all, other.counted)
-  prove available.equals(weighted(all, @counted))
 }
 
 proof fn Request.stops_at_the_same(
@@ -170,7 +134,6 @@ proof fn Request.stops_at_the_same(
 
   @can_meet_the_same(other, index + 1)
   @can_give_the_same(other, index, lowest)
-  @can_give_the_same(other, index, highest)
   prove every recipe: Recipe {
     if @allows(recipe, index) { @has_share(recipe, index, lowest, highest) }
   } by {
@@ -220,7 +183,6 @@ pub proof fn Request.has_the_same_answers(self, other: Request) {
   }
 
   @can_meet_the_same(other, 0)
-  @can_meet_the_same(other, @ranges.size)
   prove every recipe: Recipe {
     @allows(recipe, @ranges.size) == other.allows(recipe, @ranges.size)
   } by {

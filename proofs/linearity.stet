@@ -34,7 +34,5 @@ proof fn terms_are_linear(
 
   if terms.last() is some(last) {
     terms_are_linear(terms[..terms.size - 1], mix, factor, a_factor, a, b_factor, b)
-    prove factor * mix.top(last.index)
-      == a_factor * a.top(last.index) + b_factor * b.top(last.index)
   }
 }

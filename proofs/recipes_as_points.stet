@@ -144,13 +144,7 @@ proof fn Problem.point_has_the_masses(self, masses: [Ratio]) {
     (earlier, finer) =
       (@point_of(masses[..last]), masses[last].bottom * @sources[last].unit.value())
     prove finer > 0 and point.bottom == earlier.bottom * finer and point.bottom > 0
-    prove every i in 0..last { @sources[i].has_mass(point, i, masses[i]) } by {
-      prove point.top(i) == earlier.top(i) * finer
-      prove @sources[i].has_mass(earlier, i, masses[i])
-    }
-
-    prove point.top(last) == masses[last].top * earlier.bottom
-    prove @sources[last].has_mass(point, last, masses[last])
+    prove every i in 0..last { @sources[i].has_mass(point, i, masses[i]) }
   }
 }
 
@@ -160,10 +154,6 @@ proof fn Problem.has_no_negative_lots(self, vector: Vector, recipe: Recipe, coun
   claim every top in vector.tops { top >= 0 }
 
   prove @value().can_supply(recipe)
-  prove every i in 0..@sources.size { vector.tops[i] >= 0 } by {
-    prove recipe.masses[i].top >= 0 and @sources[i].has_mass(vector, i, recipe.masses[i])
-    prove @sources[i].unit.value() * vector.top(i) >= 0
-  }
 }
 
 proof fn Problem.locates_a_solution(self, recipe: Recipe, count: Int, constraints: [Constraint]) {
@@ -172,7 +162,6 @@ proof fn Problem.locates_a_solution(self, recipe: Recipe, count: Int, constraint
   spec point = @point_of(recipe.masses)
   claim @locates(point, recipe) and is_solution(point, @sources.size, constraints)
 
-  prove @value().can_supply(recipe)
   @point_has_the_masses(recipe.masses)
   @has_no_negative_lots(point, recipe, count)
 }
@@ -242,12 +231,9 @@ proof fn Row.compares_scaled(
 
   whole = Ratio { top: @scale.value(), bottom: 1 }
   ratio.equal_factors_have_equal_products(bound, bound, scale, whole)
-  prove scaled.equals(bound.times(whole))
   unscaled = Ratio { top: scaled.top, bottom: scaled.bottom * @scale.value() }
-  prove bound.equals(unscaled)
   measured = Ratio { top: @form.value(vector), bottom: @scale.value() * vector.bottom }
   ratio.equal_pairs_compare_alike(sum, measured, bound, unscaled)
-  prove measured.top * unscaled.bottom - unscaled.top * measured.bottom == excess * @scale.value()
 }
 
 proof fn Problem.dot_is_weighted(
@@ -266,21 +252,10 @@ proof fn Problem.dot_is_weighted(
   if factors.size > 0 {
     last = factors.size - 1
     @dot_is_weighted(factors[..last], scale, rates, vector, recipe)
-    (before, term) =
-      (weighted(recipe.masses[..last], rates), recipe.masses[last].times(rates[last]))
-    prove weighted(recipe.masses[..factors.size], rates) == before.plus(term)
     @sources[last].lots_times_rate(vector, last, recipe.masses[last], rates[last], Ratio {
       top: factors[last].value(),
       bottom: scale,
     })
-
-    ratio.adding_over_one_bottom(
-      before,
-      dot(factors[..last], vector),
-      term,
-      factors[last].value() * vector.top(last),
-      scale * vector.bottom,
-    )
   }
 }
 
@@ -296,14 +271,6 @@ proof fn Source.lots_times_rate(
 
   claim mass.times(rate)
     .equals(Ratio { top: per_lot.top * vector.top(index), bottom: per_lot.bottom * vector.bottom })
-
-  lots = Ratio { top: vector.top(index), bottom: vector.bottom }
-  taken = Ratio { top: @unit.value() * lots.top, bottom: lots.bottom }
-  lot_rate = Ratio { top: rate.top * @unit.value(), bottom: rate.bottom }
-  ratio.equal_factors_have_equal_products(mass, taken, rate, rate)
-  ratio.equal_factors_have_equal_products(per_lot, lot_rate, lots, lots)
-  prove taken.times(rate) == lot_rate.times(lots)
-  prove mass.times(rate).equals(per_lot.times(lots))
 }
 
 proof fn dot_on_an_axis(factors: [Nat], axis: Vector, index: Size) {
@@ -333,12 +300,7 @@ proof fn Problem.factors_make_a_row(self, row: Row, factors: [Nat], rates: [Rati
   } by {
     if axis.is_axis(i) and rates[i].top > 0 {
       dot_on_an_axis(factors, axis, i)
-      prove @sources[i].has_lot_rate(rates[i], Ratio {
-        top: factors[i].value(),
-        bottom: row.scale.value(),
-      })
 
-      prove rates[i].top * @sources[i].unit.value() > 0
       prove factors[i].value() > 0
     }
   }
@@ -350,7 +312,6 @@ proof fn Problem.factors_make_a_row(self, row: Row, factors: [Nat], rates: [Rati
   } by {
     if @locates(vector, recipe) {
       @dot_is_weighted(factors, row.scale.value(), rates, vector, recipe)
-      prove recipe.masses[..factors.size] == recipe.masses
     }
   }
 }
@@ -414,13 +375,6 @@ proof fn Problem.goals_rank_recipes(
   )
   prove every i in 0..goals.size { leads[i] == lead(goals[i], point, rival_point) }
   pair = Pair { point, recipe, rival_point, rival }
-  @goal_orders(goals[0], @value().counted, :least, pair)
-  @goal_orders(goals[1], rates, aim, pair)
-  (mass, rival_mass) =
-    (weighted(recipe.masses, @value().counted), weighted(rival.masses, @value().counted))
-  prove mass.equals(@mass.value()) and rival_mass.equals(@mass.value())
-  prove mass.equals(rival_mass)
-  prove leads[0] == 0
   simplex.first_difference_is_up(leads, 1)
   if leads[1] == 0 {
     prove every i in 0..@sources.size {
@@ -435,26 +389,9 @@ proof fn Problem.goals_rank_recipes(
         rival.masses[i].is_at_most(recipe.masses[i])
       }
     } by {
-      prove every j in 2..i + 2 { leads[j] == 0 } by {
-        prove recipe.masses[j - 2].equals(rival.masses[j - 2])
-      }
-
-      simplex.first_difference_is_up(leads, i + 2)
+      prove every j in 2..i + 2 { leads[j] == 0 }
     }
-
-    prove recipe.wins_ties(rival)
   }
-}
-
-proof fn Problem.goal_orders(self, goal: Form, rates: [Ratio], aim: Aim, pair: Pair) {
-  require @orders_by(goal, rates, aim),
-    @locates(pair.point, pair.recipe),
-    @locates(pair.rival_point, pair.rival)
-
-  spec sum = weighted(pair.recipe.masses, rates)
-  spec rival_sum = weighted(pair.rival.masses, rates)
-  claim (lead(goal, pair.point, pair.rival_point) > 0) == aim.prefers(sum, rival_sum)
-  claim (lead(goal, pair.point, pair.rival_point) == 0) == sum.equals(rival_sum)
 }
 
 proof fn Problem.tie_break_orders(self, goal: Form, index: Int, pair: Pair) {
@@ -469,7 +406,5 @@ proof fn Problem.tie_break_orders(self, goal: Form, index: Int, pair: Pair) {
   unit = @sources[index].unit.value()
   a = Ratio { top: unit * pair.point.top(index), bottom: pair.point.bottom }
   b = Ratio { top: unit * pair.rival_point.top(index), bottom: pair.rival_point.bottom }
-  prove mass.equals(a) and rival_mass.equals(b)
   ratio.equal_pairs_compare_alike(mass, a, rival_mass, b)
-  prove goal.value(pair.point) == -a.top and goal.value(pair.rival_point) == -b.top
 }

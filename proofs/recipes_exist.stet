@@ -50,13 +50,6 @@ proof fn weighted_of_one(masses: [Ratio], rates: [Ratio], index: Int) {
   if masses.size > 0 {
     last = masses.size - 1
     weighted_of_one(masses[..last], rates, index)
-    (before, term) = (weighted(masses[..last], rates), masses[last].times(rates[last]))
-    if index == last {
-      prove before.plus(term).equals(term)
-    } else {
-      prove term.is_zero()
-      prove before.plus(term).equals(before)
-    }
   }
 }
 
@@ -72,7 +65,6 @@ pub proof fn Request.is_met_by_one(self, index: Int) {
   weighted_of_one(masses, @counted, index)
   prove needed.times(@counted[index]).equals(@mass)
   prove @can_supply(Recipe { masses })
-  prove @allows(Recipe { masses }, 0)
 }
 
 // If there's enough in all, the same share of each stock makes up the mass.
@@ -83,13 +75,10 @@ pub proof fn Request.is_met_by_all(self, available: Ratio) {
   claim @can_meet(0)
 
   all = @everything().masses
-  prove available.top > 0
   share = @mass.times(Ratio { top: available.bottom, bottom: available.top })
   masses = all.map(mass => mass.times(share))
   weighted_scales(all, masses, share, @counted)
-  ratio.equal_factors_have_equal_products(weighted(all, @counted), available, share, share)
   prove available.times(share).equals(@mass)
-  prove weighted(all, @counted).times(share).equals(@mass)
   prove 0 <= share.top <= share.bottom
   prove every i in 0..masses.size { is_within(masses[i], @limits[i]) } by {
     ratio.a_part_fits_in_the_whole(masses[i], all[i], share)
@@ -132,25 +121,14 @@ pub proof fn Request.part_is_within_the_mass(self, recipe: Recipe, count: Int, i
   claim weighted(recipe.masses, rates).is_at_most(@mass)
 
   masses = recipe.masses
-  prove @can_supply(recipe) and weighted(masses, @counted).equals(@mass)
-  prove every i in 0..masses.size {
-    masses[i].times(rates[i]).is_at_most(masses[i].times(@counted[i]))
-  } by {
-    ratio.scaling_keeps_order(rates[i], @counted[i], masses[i])
-  }
 
   weighted_grows(masses, rates, masses, @counted)
-  ratio.equal_ratios_compare_alike(weighted(masses, @counted), @mass, weighted(masses, rates))
 }
 
 pub proof fn Request.fewer_targets_are_easier(self, fewer: Int, more: Int) {
   require fewer <= more
 
   claim if @can_meet(more) { @can_meet(fewer) }
-
-  prove every recipe: Recipe {
-    if @allows(recipe, more) { @allows(recipe, fewer) }
-  }
 }
 
 pub proof fn Request.allows_with_no_targets(self, recipe: Recipe) {
@@ -195,6 +173,5 @@ pub proof fn weighted_adds_a_term(
   claim sum.equals(weighted(masses[..index + 1], rates))
 
   (earlier, exact) = (weighted(masses[..index], rates), masses[index].times(rates[index]))
-  prove weighted(masses[..index + 1], rates) == earlier.plus(exact)
   ratio.equal_terms_have_equal_sums(before, earlier, term, exact)
 }

@@ -91,7 +91,7 @@ It fails with the first of these that applies:
 | `NotEnoughStock` | The stocks can't make up the mass. | The mass that's `wanted` and the mass that's `available`, without the left-out components. |
 | `UnmetTarget` | A target can't be met together with those before it. That includes one whose lowest share is above its highest. | The first such target's `index`, which counts from 0, though the message counts from 1. The `lowest` and `highest` share that it can have while the earlier ones are met, both of which can be reached. |
 
-With 40 stocks, 20 targets and figures of up to four digits, the slowest plan or refusal in test/mill.stet takes about 0.3 s. Longer numbers take longer: if each mass is a quotient with its own four-digit denominator, it can take 2 s. Memory grows with the square of the number of stocks, and time can grow with its cube. Emptying 300 bins took 0.3 s, and 1,000 took 10 s.
+With 40 stocks, 20 targets and figures of up to four digits, the slowest plan or refusal in test/mill.stet takes about 0.3 s. Longer numbers take longer: if each mass is a quotient with its own four-digit denominator, it can take 2 s. Memory grows with the square of the number of stocks, and time can grow with its cube. Emptying 300 bins took 0.2 s, and 1,000 took 10 s.
 
 ## Numbers
 A `Mass` is a `Fraction`, which is 0 or more, in any unit that you keep to. A `Share` runs from 0 to 1.

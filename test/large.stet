@@ -1,6 +1,6 @@
 // Runs each call on far more data than a recipe has, and checks the answers and the times.
 
-import mixtures { Fraction, Mass, Mixture, Share }
+import mixtures { Fraction, Mass, Mixture, Share, Stock, Target, plan_batch }
 
 const component_count = 200_000
 
@@ -38,6 +38,12 @@ fn many_components() {
   confirm(tank.share_of(1, hidden) == "1/3")
   _ = timed("dilute", () => tank.dilute(1, "0.001%", solvent: -1))
   confirm(tank.share_of(1) == "0.001%")
+  stocks = [Stock(start), Stock(Mixture<Int>.of([(1, "1")]), price: "1")]
+  plan = timed(
+    "plan_batch",
+    () => plan_batch("1000", stocks, [Target<Int>.at_least([1], "1/3")], hidden),
+  )
+  confirm(plan.batch.share_of(1, hidden) == "1/3")
 }
 
 // The only masses that aren't whole come last, so finding them takes the longest.

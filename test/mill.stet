@@ -28,6 +28,7 @@ fn main() {
   }
 
   Console.print("the slowest mill: {slowest.ms()} ms")
+  Console.print("the slowest with many ties: {many_ties().ms()} ms")
   Console.print("1,000 targets: {many_targets().ms()} ms")
   Console.print("300 stocks: {many_stocks(300).ms()} ms")
 }
@@ -78,6 +79,32 @@ fn Mill.run(self) -> Duration {
 
 // Returns four digits with the point anywhere among them.
 fn figure(edit rng: random.Rng) -> Fraction { Fraction(rng.below(10_000), 10.pow(rng.below(5))) }
+
+// Stocks and targets come in pairs, and have so few different figures that many corners coincide.
+fn many_ties() -> Duration {
+  var slowest = 0s
+  for seed in 0..50 {
+    var rng = random.new(seed), stocks = List<Stock<Int>>()
+    for _ in 0..20 {
+      masses: List<(Int, Mass)> =
+        List.filled_by(11, i => (i, Fraction(if i == 10 { 1 } else { rng.below(2) })))
+      stock = Stock(Mixture.of(masses), Fraction(rng.below(1 + seed % 2)), :on_hand)
+      stocks.extend([stock, stock])
+    }
+
+    // Emptying some of the bins meets these exactly.
+    sample = Mixture.blend(stocks[seed % 40..].map(stock => stock.mixture))
+    targets = List.filled_by(
+      20,
+      i => Target<Int>.exactly([i / 2], sample.share_of(i / 2) else panic("it isn't empty")),
+    )
+    (plan, time) = timed(() => plan_batch(sample.total(), stocks, targets))
+    confirm_batch(plan, sample.total(), stocks, targets, [])
+    slowest = max(slowest, time)
+  }
+
+  slowest
+}
 
 fn many_targets() -> Duration {
   stocks = List.filled_by(40, i => Stock(Mixture<Int>.of([(i % 2, "1")])))

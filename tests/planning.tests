@@ -179,3 +179,12 @@ test "a refused target prints as a sentence" {
     == "can't meet target number 2 together with those before it: its share can be from 9% up to "
       + "1/3 (about 33.33%)"
 }
+
+test "a batch lists its components as if the stocks were poured in order" {
+  plan = plan_batch(
+    "1000",
+    [tap_water(), oil(), corn()],
+    [exactly(:fat, "50%"), exactly(:starch, "19%")],
+  )
+  expect plan.batch.masses().map(entry => entry.0) == [:water, :fat, :protein, :starch]
+}

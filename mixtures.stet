@@ -7,15 +7,15 @@ pub module
 // prover.
 must only panic explicitly
 
-part pouring, portions, separating, shares, targets, planning
+part pouring, portions, separating, shares, targets, planning, weighing
 part proofs/pouring_in, proofs/batches
 
 import big { Nat }
 import ./divisors { common_multiple, divide_exactly, divides }
 import ./dosing { Concentration, Dosing, readable }
-import ./fraction { in_lowest_terms }
+import ./fraction { in_lowest_terms, round_down }
 import ./ratio
-import ./recipes { Band, Problem, Source, recipe_of, values }
+import ./recipes { Band, Problem, Source, recipe_of, values, weighted_sum }
 import ./requests { weighted }
 import ./share
 import ./tally { Tally }

@@ -470,7 +470,7 @@ fn Problem.row(self, rates: [Fraction]) -> Row {
   row
 }
 
-fn weighted_sum(masses: [Fraction], rates: [Fraction]) -> Fraction {
+pub fn weighted_sum(masses: [Fraction], rates: [Fraction]) -> Fraction {
   proved require masses.size == rates.size
 
   claim result.value().equals(weighted(values(masses), values(rates)))

@@ -1,23 +1,7 @@
 // Plans a feed mill's batches, as a user of the package would.
 
-import mixtures { Mass, Mixture, NoMass, NotEnoughStock, Stock, Target, UnmetTarget, plan_batch }
-
-type Part = protein | fat | water | starch
-
-// Returns 100 of a feed.
-fn feed(protein: Mass, fat: Mass, water: Mass, starch: Mass) -> Mixture<Part> {
-  Mixture.of([(:protein, protein), (:fat, fat), (:water, water), (:starch, starch)])
-}
-
-fn corn() -> Stock<Part> { Stock(feed("8", "4", "12", "76"), "0.2") }
-fn soy() -> Stock<Part> { Stock(feed("48", "2", "10", "40"), "0.5") }
-fn barley() -> Stock<Part> { Stock(feed("12", "2", "12", "74"), "0.21") }
-fn oil() -> Stock<Part> { Stock(feed("0", "100", "0", "0"), "1") }
-fn tap_water() -> Stock<Part> { Stock(feed("0", "0", "100", "0")) }
-
-fn on_hand(stock: Stock<Part>, mass: Mass) -> Stock<Part> {
-  Stock(stock.mixture.scaled(mass.mul("0.01")), stock.price, :on_hand)
-}
+import mixtures { Mixture, NoMass, NotEnoughStock, Stock, Target, UnmetTarget, plan_batch }
+import ./feeds { Part, barley, corn, exactly, feed, oil, on_hand, soy, tap_water }
 
 fn unpriced(stocks: [Stock<Part>]) -> List<Stock<Part>> {
   stocks.map(stock => Stock(stock.mixture, supply: stock.supply))
@@ -59,8 +43,6 @@ test "a batch with no mass is refused" {
   expect plan_batch("0", [corn()], []) fails NoMass(refusal)
     and "{refusal}" == "can't plan a batch with no mass, since it would have no shares"
 }
-
-fn exactly(part: Part, share: mixtures.Share) -> Target<Part> { Target.exactly([part], share) }
 
 test "two exact targets are met together" {
   plan = plan_batch("1000", [corn(), soy(), oil()], [exactly(:protein, "16%"), exactly(:fat, "5%")])

@@ -266,10 +266,7 @@ fn Stock.rate(self, components: [C], leaving_out: [C]) -> Fraction {
   claim @has_rate(result, components, leaving_out)
 
   grains = @mixture.grains
-  proof grains.more_components_count_more(leaving_out, components)
-  part = grains.total_without(leaving_out)
-      .checked_sub(grains.total_without(leaving_out + components))
-    else panic("leaving more out leaves no more")
+  part = grains.total_among(components, leaving_out)
   if grains.total.is_zero() { Fraction(0) } else { in_lowest_terms(part, grains.total) }
 }
 

@@ -58,6 +58,16 @@ pub fn Tally.total_without(self, components: [C]) -> Nat {
   rest
 }
 
+// Returns the total of these components, apart from those that are left out.
+pub fn Tally.total_among(self, components: [C], leaving_out: [C]) -> Nat {
+  claim result.value() == @count_among(leaving_out + components) - @count_among(leaving_out)
+  claim result.value() <= @total.value() - @count_among(leaving_out) <= @total.value()
+
+  proof @more_components_count_more(leaving_out, components)
+  @total_without(leaving_out).checked_sub(@total_without(leaving_out + components))
+    else panic("leaving more out leaves no more")
+}
+
 pub fn Tally.add(edit self, component: C, count: Nat) {
   claim @total.value() == (old @total).value() + count.value()
   claim every other: C {

@@ -1,8 +1,8 @@
 // Asks for a feed mill's weighing lists, as a user of the package would.
 
 import mixtures {
-  Mass, Mixture, NoMass, NoStep, NotEnoughStock, Stock, Target, UnmetTarget, WeighingList,
-  plan_weighing,
+  Mass, MissedTarget, Mixture, NoMass, NoStep, NotEnoughStock, Share, Stock, Target, UnmetTarget,
+  WeighingList, plan_weighing,
 }
 import ./feeds { Part, barley, corn, exactly, feed, oil, on_hand, soy, tap_water }
 
@@ -16,16 +16,20 @@ fn with_barley(barley_stock: Stock<Part>, step: Mass) -> WeighingList<Part> {
   plan_weighing("1000", [corn(), soy(), barley_stock], targets, step)
 }
 
+fn miss(index: Size, share: Share) -> MissedTarget { MissedTarget { index, share } }
+
 test "a plan is rounded to tenths" {
   list = with_oil(step: "0.1")
   expect list.masses == ["782.4", "202.9", "14.6"] and list.cost == "272.53"
   expect list.batch == feed("159.984", "49.954", "114.178", "675.784")
   expect list.batch.total() == "999.9"
+  expect list.missed == [miss(1, "24977/499950")]
 }
 
 test "a step needn't be a power of ten, and a small mass may become 0" {
   list = with_oil(step: "50")
   expect list.masses == ["800", "200", "0"] and list.cost == "260"
+  expect list.missed == [miss(1, "3.6%")]
   expect with_oil(step: "1/3").masses == ["2347/3", "203", "44/3"]
 }
 
@@ -33,22 +37,27 @@ test "a fine step can keep a batch on target" {
   list = with_barley(barley(), step: "1")
   expect list.masses == ["250", "139", "611"] and list.cost == "247.81"
   expect list.batch.share_of(:fat) == some("2.5%")
+  expect list.missed.is_empty()
 }
 
 test "a half goes up, and anything less goes down" {
   list = with_barley(barley(), step: "100")
   expect list.masses == ["300", "100", "600"] and list.cost == "236"
+  expect list.missed == [miss(0, "14.4%")]
   expect plan_weighing("249.999", [corn()], [], step: "100").masses == ["200"]
 }
 
 test "every mass may become 0" {
   list = with_barley(barley(), step: "5000")
   expect list.masses == ["0", "0", "0"] and list.cost == "0" and list.batch.is_empty()
+  expect list.missed
+    == [MissedTarget { index: 0, share: none }, MissedTarget { index: 1, share: none }]
 }
 
 test "a plan that's in whole steps stays as it is" {
   list = with_barley(on_hand(barley(), "400"), step: "20")
   expect list.masses == ["440", "160", "400"] and list.cost == "252"
+  expect list.missed.is_empty()
 }
 
 test "with water left out, it's still the whole masses that are rounded" {
@@ -57,6 +66,7 @@ test "with water left out, it's still the whole masses that are rounded" {
   expect list.masses == ["0", "860", "270"] and list.cost == "307"
   expect list.batch.mass_of(:protein) == "198.4" and list.batch.mass_of(:water) == "130.2"
   expect list.batch.total() == "1130"
+  expect list.missed == [miss(0, "992/4999")]
 }
 
 test "a mass goes down if going up would take more than is on hand" {
@@ -82,6 +92,32 @@ test "a stock that's empty or wholly left out stays unused" {
   supply = each(mixtures.Supply.all)
   useless = [Stock(Mixture<Part>.new(), supply: supply), Stock(tap_water().mixture, supply: supply)]
   expect plan_weighing("88", useless[..] + [corn()], [], "30", [:water]).masses == ["0", "0", "90"]
+}
+
+test "an empty batch misses even a target that allows any share" {
+  list = plan_weighing("1", [corn()], [Target<Part>.at_least([:fat], "0%")], step: "25")
+  expect list.missed == [MissedTarget { index: 0, share: none }]
+}
+
+test "a target can be missed from above, and one that's repeated is reported each time" {
+  lean = Target<Part>.at_most([:fat], "2.5%")
+  list = plan_weighing("1000", [corn(), soy()], [lean, exactly(:water, "10.5%"), lean], step: "200")
+  expect list.masses == ["200", "800"] and list.missed == [miss(1, "10.4%")]
+
+  coarse =
+    plan_weighing("1000", [corn(), soy()], [lean, Target<Part>.at_most([], "0%"), lean], "500")
+  expect coarse.masses == ["500", "1000"] and coarse.missed == [miss(0, "2/75"), miss(2, "2/75")]
+}
+
+test "a missed target's components count together, once each, and not if they're left out" {
+  target = Target<Part>.at_least([:protein, :fat, :water, :protein], "20%")
+  list = plan_weighing("1000", [corn(), soy()], [target], "500", leaving_out: [:water])
+  expect list.masses == ["1000", "0"] and list.missed == [miss(0, "3/22")]
+}
+
+test "a target that's missed because a bin ran short is reported" {
+  list = plan_weighing("1000", [corn(), on_hand(soy(), "190")], [exactly(:protein, "15.6%")], "25")
+  expect list.masses == ["800", "175"] and list.missed == [miss(0, "148/975")]
 }
 
 test "a request that has no plan is refused as the plan is" {

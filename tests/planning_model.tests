@@ -1,8 +1,10 @@
 // Compares `plan_batch` with a model that tries every corner of the possible batches. A corner is
 // where the batch has its mass, and enough other rules are only just met to fix each stock's mass.
+// The model then weighs out the best corner a step at a time, to compare with `plan_weighing`.
 
 import mixtures {
   Fraction, Mixture, NoMass, NotEnoughStock, Share, Stock, Supply, Target, UnmetTarget, plan_batch,
+  plan_weighing,
 }
 import random
 import ./numbers { Number, exact, number }
@@ -112,16 +114,65 @@ fn is_preferred(masses: [Number], other: [Number], prices: [Number]) -> Bool {
   false
 }
 
-fn Order.plan(self) -> mixtures.Plan<Part> {
-  stocks = @bins.map(
+fn Order.stocks(self) -> List<Stock<Part>> {
+  @bins.map(
     bin => Stock(
       Mixture<Part>.of(Part.all.map(part => (part, Fraction(bin.masses[Int(part)], 2)))),
       Fraction(bin.price, 3),
       bin.supply,
     )
   )
-  targets = @aims.map(aim => Target.between(aim.parts, Share(aim.lowest, 4), Share(aim.highest, 4)))
-  plan_batch(Fraction(@mass, 2), stocks, targets, @leaving_out)
+}
+
+fn Order.targets(self) -> List<Target<Part>> {
+  @aims.map(aim => Target.between(aim.parts, Share(aim.lowest, 4), Share(aim.highest, 4)))
+}
+
+fn Order.plan(self) -> mixtures.Plan<Part> {
+  plan_batch(Fraction(@mass, 2), @stocks(), @targets(), @leaving_out)
+}
+
+fn Order.weighing(self, step: Fraction) -> mixtures.WeighingList<Part> {
+  plan_weighing(Fraction(@mass, 2), @stocks(), @targets(), step, @leaving_out)
+}
+
+// Adds a step for as long as that's no further from the planned mass, and the bin has it.
+fn Bin.weigh(self, planned: Number, step: Number) -> Number {
+  var mass = number(0)
+  loop {
+    next = mass.plus(step)
+    is_further = next.minus(planned).minus(planned.minus(mass)).sign() > 0
+    is_short = @supply is :on_hand and next.minus(number(@halves(Part.all, []), 2)).sign() > 0
+    if is_further or is_short { return mass }
+    mass = next
+  }
+}
+
+fn Order.check_weighing(self, planned: [Number], step: Fraction) {
+  masses = List.filled_by(@bins.size, i => @bins[i].weigh(planned[i], exact(step)))
+  list = @weighing(step)
+  expect list.masses.map(mass => exact(mass)) == masses
+  expect exact(list.cost) == weighted(@bins.map(bin => number(bin.price, 3)), masses)
+  for part in Part.all {
+    expect exact(list.batch.mass_of(part)) == weighted(@rates([part], []), masses)
+  }
+
+  var missed = List<(Int, Number?)>()
+  for index, aim in @aims {
+    if masses.all(mass => mass.sign() == 0) {
+      missed.push((index, none))
+      continue
+    }
+
+    share = weighted(@rates(aim.parts, @leaving_out), masses)
+      .over(weighted(@rates(Part.all, @leaving_out), masses))
+    is_low = share.minus(number(aim.lowest, 4)).sign() < 0
+    is_high = share.minus(number(aim.highest, 4)).sign() > 0
+    if is_low or is_high { missed.push((index, share)) }
+  }
+
+  expect list.missed.map(miss => (Int(miss.index), miss.share.map(share => exact(share.fraction))))
+    == missed
 }
 
 type Outcome = no_mass | short | unmet | planned
@@ -129,6 +180,7 @@ type Outcome = no_mass | short | unmet | planned
 fn Order.check(self) -> Outcome {
   if @mass == 0 {
     expect @plan() fails NoMass(_)
+    expect @weighing("1") fails NoMass(_)
     return :no_mass
   }
 
@@ -138,6 +190,8 @@ fn Order.check(self) -> Outcome {
     available = number(@bins.sum(bin => bin.halves(Part.all, @leaving_out)), 2)
     expect @plan() fails NotEnoughStock(refusal)
       and (exact(refusal.wanted), exact(refusal.available)) == (number(@mass, 2), available)
+    expect @weighing("1") fails NotEnoughStock(same)
+      and (exact(same.wanted), exact(same.available)) == (number(@mass, 2), available)
     return :short
   }
 
@@ -150,6 +204,9 @@ fn Order.check(self) -> Outcome {
       shares.sort_with((a, b) => a.minus(b).sign() < 0)
       expect @plan() fails UnmetTarget(refusal)
         and (refusal.index, exact(refusal.lowest.fraction), exact(refusal.highest.fraction))
+          == (index, shares[0], shares[shares.size - 1])
+      expect @weighing("1") fails UnmetTarget(same)
+        and (same.index, exact(same.lowest.fraction), exact(same.highest.fraction))
           == (index, shares[0], shares[shares.size - 1])
       return :unmet
     }
@@ -165,6 +222,8 @@ fn Order.check(self) -> Outcome {
   for part in Part.all {
     expect exact(plan.batch.mass_of(part)) == weighted(@rates([part], []), batches[0])
   }
+
+  for sixths in [1, 2, 3, 4, 6, 15] { @check_weighing(batches[0], Fraction(sixths, 6)) }
 
   :planned
 }

@@ -102,15 +102,6 @@ pub fn Fraction.checked_div(self, other: Fraction) -> Fraction? {
   Fraction.from_big(@numerator.mul(other.denominator), @denominator.mul(other.numerator))
 }
 
-// Returns the largest whole multiple of `step` that's no more than `number`.
-pub fn round_down(number: Fraction, step: Fraction) -> Fraction {
-  proved require not step.value().is_zero()
-
-  division = number.numerator.mul(step.denominator).div_rem(number.denominator.mul(step.numerator))
-    else panic("the step isn't 0")
-  in_lowest_terms(division.quotient.mul(step.numerator), step.denominator)
-}
-
 pub fn in_lowest_terms(numerator: Nat, denominator: Nat) -> Fraction {
   proved require denominator.value() > 0
 

@@ -13,11 +13,12 @@ part proofs/pouring_in, proofs/batches
 import big { Nat }
 import ./divisors { common_multiple, divide_exactly, divides }
 import ./dosing { Concentration, Dosing, readable }
-import ./fraction { in_lowest_terms, round_down }
+import ./fraction { in_lowest_terms }
 import ./ratio
 import ./recipes { Band, Problem, Source, recipe_of, values, weighted_sum }
 import ./requests { weighted }
 import ./share
+import ./steps { is_nearest, is_whole_steps, is_within_a_step, round_to_step }
 import ./tally { Tally }
 
 // An exact number that's 0 or more.

@@ -1,7 +1,7 @@
 // Laws about several calls, written as a user would make them. This file is only here for its
 // proofs, and the package's users can't import it.
 
-import ./mixtures { Fraction, Mixture, Share, Stock, Supply, Target, plan_batch }
+import ./mixtures { Fraction, Mixture, Share, Stock, Supply, Target, plan_batch, plan_weighing }
 import ./ratio
 
 // Pouring in the suggested addition gives exactly the target.
@@ -188,4 +188,5 @@ fn every_call<C: Key + Copy + Owned>(component: C, share: Share) {
       Target<C>.at_most([component], share),
     ],
   )
+  _ = plan_weighing(share.fraction, [Stock(mixture)], [], share.fraction)
 }

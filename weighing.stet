@@ -27,6 +27,15 @@ pub NoStep is Shown {
   }
 }
 
+// Whether `mass` is the whole number of steps that's nearest to `planned`, or one step less if the
+// stock doesn't have that much.
+pub spec fn Stock.rounds_to(self, planned: Ratio, step: Ratio, mass: Ratio) -> Bool {
+  more = mass.plus(step)
+  is_short = @supply is :on_hand and @mixture.total_mass().is_below(more)
+  is_whole_steps(mass, step)
+    and (is_nearest(mass, planned, step) or (is_short and is_nearest(more, planned, step)))
+}
+
 // Returns the plan from `plan_batch`, with each stock's mass rounded to the nearest whole number of
 // steps. A half goes up, but a mass goes down if going up would take more than is on hand.
 //
@@ -38,19 +47,72 @@ pub fn plan_weighing<C: Key + Copy + Owned>(
   step: Mass,
   leaving_out: [C] = [],
 ) -> WeighingList<C> fails NoStep | NoMass | NotEnoughStock | UnmetTarget {
+  spec request = request_for(mass, stocks, targets, leaving_out)
+  spec has_step = not step.value().is_zero()
+
+  claim never panics except ["deep recursion"]
+  claim (fails NoStep) == not has_step
+  claim succeeds == (has_step and plan_batch(mass, stocks, targets, leaving_out) returns _)
+  claim if fails NoMass(_) {
+    plan_batch(mass, stocks, targets, leaving_out) fails NoMass(_)
+  }
+
+  claim if fails NotEnoughStock(refusal) {
+    plan_batch(mass, stocks, targets, leaving_out) fails NotEnoughStock(same) and same == refusal
+  }
+
+  claim if fails UnmetTarget(refusal) {
+    plan_batch(mass, stocks, targets, leaving_out) fails UnmetTarget(same) and same == refusal
+  }
+
+  claim if succeeds {
+    result.masses.size == stocks.size
+      and every i in 0..stocks.size { stocks[i].can_spare(result.masses[i].value(), leaving_out) }
+  }
+
+  claim if succeeds and plan_batch(mass, stocks, targets, leaving_out) returns exact {
+    every i in 0..stocks.size {
+      stocks[i].rounds_to(exact.masses[i].value(), step.value(), result.masses[i].value())
+        and is_within_a_step(result.masses[i].value(), exact.masses[i].value(), step.value())
+    }
+  }
+
+  claim if succeeds { result.batch.is_made_of(values(result.masses), stocks) }
+  claim if succeeds {
+    result.cost.value().equals(weighted(values(result.masses), request.prices))
+  }
+
   if step.is_zero() { fail NoStep {} }
   plan = plan_batch(mass, stocks, targets, leaving_out)
-  masses = List.filled_by(stocks.size, i => stocks[i].weighable(plan.masses[i], step))
+  var masses = List<Mass>()
+  for i, stock in stocks {
+    invariant masses.size == i and every j in 0..i {
+      stocks[j].rounds_to(plan.masses[j].value(), step.value(), masses[j].value())
+        and is_within_a_step(masses[j].value(), plan.masses[j].value(), step.value())
+        and stocks[j].can_spare(masses[j].value(), leaving_out)
+    }
+
+    masses.push(stock.weighable(plan.masses[i], step))
+  }
+
   batch = batch_of(stocks, masses)
-  cost = weighted_sum(masses, stocks.map(stock => stock.price))
+  prices = stocks.map(stock => stock.price)
+  prove values(prices) == request.prices
+  cost = weighted_sum(masses, prices)
   WeighingList { missed: batch.missed_targets(targets, leaving_out), masses, batch, cost }
 }
 
 // Returns the mass to weigh from this stock in place of the planned one.
 fn Stock.weighable(self, planned: Mass, step: Mass) -> Mass {
-  nearest = round_down(planned.add(step.mul(Fraction(1, 2))), step)
-  is_too_much = @supply is :on_hand and nearest.compare(@mixture.total()) > 0
-  if is_too_much { round_down(planned, step) } else { nearest }
+  proved require not step.value().is_zero()
+  proved require @supply is :unlimited or planned.value().is_at_most(@mixture.total_mass())
+
+  claim @rounds_to(planned.value(), step.value(), result.value())
+  claim is_within_a_step(result.value(), planned.value(), step.value())
+  claim @supply is :unlimited or result.value().is_at_most(@mixture.total_mass())
+  claim if planned.value().is_zero() { result.value().is_zero() }
+
+  round_to_step(planned, step, most: if @supply is :on_hand { @mixture.total() } else { none })
 }
 
 fn Mixture.missed_targets(self, targets: [Target<C>], leaving_out: [C]) -> List<MissedTarget> {

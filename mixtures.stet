@@ -8,7 +8,7 @@ pub module
 must only panic explicitly
 
 part pouring, portions, separating, shares, targets, planning, weighing
-part proofs/pouring_in, proofs/batches
+part proofs/pouring_in, proofs/batches, proofs/weighed_batches
 
 import big { Nat }
 import ./divisors { common_multiple, divide_exactly, divides }

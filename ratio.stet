@@ -286,3 +286,19 @@ pub proof fn equal_ratios_have_the_same_range(
   equal_pairs_compare_alike(part, same_part, lowest.times(whole), lowest.times(same_whole))
   equal_pairs_compare_alike(part, same_part, highest.times(whole), highest.times(same_whole))
 }
+
+pub proof fn shares_compare_as_parts_do(part: Ratio, whole: Ratio, share: Ratio, other: Ratio) {
+  require whole.top > 0, part.equals(whole.times(share))
+
+  claim part.is_below(other.times(whole)) == share.is_below(other)
+  claim other.times(whole).is_below(part) == other.is_below(share)
+
+  equal_ratios_compare_alike(part, whole.times(share), other.times(whole))
+  (left, right, common) =
+    (share.top * other.bottom, other.top * share.bottom, whole.top * whole.bottom)
+  prove whole.times(share).top * other.times(whole).bottom == left * common
+    and other.times(whole).top * whole.times(share).bottom == right * common
+  prove common > 0
+  prove (left * common < right * common) == (left < right)
+  prove (right * common < left * common) == (right < left)
+}

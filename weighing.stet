@@ -36,6 +36,44 @@ pub spec fn Stock.rounds_to(self, planned: Ratio, step: Ratio, mass: Ratio) -> B
     and (is_nearest(mass, planned, step) or (is_short and is_nearest(more, planned, step)))
 }
 
+// Whether a mixture has nothing in view, or gives a target a share that it doesn't allow.
+pub spec fn Mixture.misses(self, target: Target<C>, leaving_out: [C]) -> Bool {
+  @total_in_view(leaving_out).is_zero() or not @meets(target, leaving_out)
+}
+
+// Whether `found` is the share that these components have between them, or none if nothing is in
+// view.
+pub spec fn Mixture.has_share_among(
+  self,
+  components: [C],
+  found: Share?,
+  leaving_out: [C],
+) -> Bool {
+  whole = @total_in_view(leaving_out)
+  real = found else return whole.is_zero()
+  whole.top > 0 and @mass_among(components, leaving_out).equals(whole.times(real.value()))
+}
+
+// Whether `missed` has just the targets that this mixture misses, in order, with their shares.
+pub spec fn Mixture.misses_just(
+  self,
+  missed: [MissedTarget],
+  targets: [Target<C>],
+  leaving_out: [C],
+) -> Bool {
+  missed.map(miss => Int(miss.index))
+      == range_list(0, targets.size).filter(i => @misses(targets[i], leaving_out))
+    and every miss in missed {
+      miss.index < targets.size
+        and @has_share_among(targets[miss.index].components, miss.share, leaving_out)
+    }
+}
+
+pub spec fn are_all_zero(masses: [Ratio]) -> Bool {
+  opaque
+  every i in 0..masses.size { masses[i].is_zero() }
+}
+
 // Returns the plan from `plan_batch`, with each stock's mass rounded to the nearest whole number of
 // steps. A half goes up, but a mass goes down if going up would take more than is on hand.
 //
@@ -82,6 +120,16 @@ pub fn plan_weighing<C: Key + Copy + Owned>(
     result.cost.value().equals(weighted(values(result.masses), request.prices))
   }
 
+  claim if succeeds {
+    result.batch.misses_just(result.missed, targets, leaving_out)
+  }
+
+  // So a missed target has no share just when there's nothing to weigh.
+  claim if succeeds {
+    result.batch.total_in_view(leaving_out).is_zero() == are_all_zero(values(result.masses))
+      and result.batch.total_mass().is_zero() == are_all_zero(values(result.masses))
+  }
+
   if step.is_zero() { fail NoStep {} }
   plan = plan_batch(mass, stocks, targets, leaving_out)
   var masses = List<Mass>()
@@ -96,6 +144,7 @@ pub fn plan_weighing<C: Key + Copy + Owned>(
   }
 
   batch = batch_of(stocks, masses)
+  proof batch.is_empty_just_if_nothing_is_taken(values(masses), stocks, leaving_out)
   prices = stocks.map(stock => stock.price)
   prove values(prices) == request.prices
   cost = weighted_sum(masses, prices)
@@ -116,9 +165,19 @@ fn Stock.weighable(self, planned: Mass, step: Mass) -> Mass {
 }
 
 fn Mixture.missed_targets(self, targets: [Target<C>], leaving_out: [C]) -> List<MissedTarget> {
+  claim @misses_just(result, targets, leaving_out)
+
   var missed = List<MissedTarget>()
   for index, target in targets {
+    invariant missed.map(miss => Int(miss.index))
+      == range_list(0, index).filter(i => @misses(targets[i], leaving_out))
+    invariant every miss in missed {
+      miss.index < index
+        and @has_share_among(targets[miss.index].components, miss.share, leaving_out)
+    }
+
     found = @share_among(target.components, leaving_out)
+    proof @share_settles_it(target, found, leaving_out)
     if found is some(real) and target.allows(real) { continue }
     missed.push(MissedTarget { index, share: found })
   }
@@ -128,11 +187,15 @@ fn Mixture.missed_targets(self, targets: [Target<C>], leaving_out: [C]) -> List<
 
 // Returns the share that some components have between them, or none if nothing is in view.
 fn Mixture.share_among(self, components: [C], leaving_out: [C]) -> Share? {
+  claim @has_share_among(components, result, leaving_out)
+
   whole = @grains.total_without(leaving_out)
   if whole.is_zero() { return none }
   share.of_whole(@grains.total_among(components, leaving_out), whole)
 }
 
 fn Target.allows(self, found: Share) -> Bool {
+  claim result == found.value().is_between(@lowest.value(), @highest.value())
+
   found.compare(@lowest) >= 0 and found.compare(@highest) <= 0
 }

@@ -144,6 +144,20 @@ pub proof fn Request.allows_one_more(self, recipe: Recipe, index: Int) {
       and @has_share(recipe, index, @ranges[index].lowest, @ranges[index].highest))
 }
 
+pub proof fn weighted_is_zero(masses: [Ratio], rates: [Ratio], sum: Ratio) {
+  require rates.size >= masses.size, sum.equals(weighted(masses, rates))
+  require every i in 0..masses.size {
+    masses[i].is_zero() or (masses[i].top > 0 and rates[i].top > 0)
+  }
+
+  claim sum.top >= 0 and sum.is_zero() == every i in 0..masses.size { masses[i].is_zero() }
+
+  if masses.size > 0 {
+    earlier = masses[..masses.size - 1]
+    weighted_is_zero(earlier, rates, weighted(earlier, rates))
+  }
+}
+
 // If each rate is the sum of two others with the same bottom, so is the weighted sum.
 pub proof fn weighted_splits(masses: [Ratio], whole: [Ratio], part: [Ratio], rest: [Ratio]) {
   require whole.size >= masses.size, part.size == whole.size, rest.size == whole.size

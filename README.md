@@ -1,5 +1,5 @@
 # mixtures
-A Stet package for amounts of mixed material, such as paint, feed, soil or drinks. It pours, portions, separates and dilutes them, works out how much of one mixture brings another to a target share, and plans the cheapest batch from several stocks. Masses are exact fractions of any size, so nothing is rounded until you ask to show it.
+A Stet package for amounts of mixed material, such as paint, feed, soil or drinks. It pours, portions, separates and dilutes them, works out how much of one mixture brings another to a target share, and plans the cheapest batch from several stocks. Masses are exact fractions of any size, so nothing is rounded until you ask to show it or to weigh it.
 
 Add it to your project with `stet add PATH_TO_THIS_FOLDER local/mixtures`.
 
@@ -43,6 +43,7 @@ demo/main.stet is a longer example, which `stet run demo/main.stet` builds and r
 | `reach(component, additive, leaving_out, supply)` | Returns the range of targets that `addition_for` accepts. |
 | `dilute(component, target, solvent)` | Adds a pure solvent until the component has the target share, and returns the mass added. |
 | `plan_batch(mass, stocks, targets, leaving_out)` | Returns the cheapest way to make a batch that meets several targets. See below. |
+| `plan_weighing(mass, stocks, targets, step, leaving_out)` | Returns that plan in masses that a scale can weigh, and the targets that they miss. See below. |
 
 `leaving_out` and `supply` are optional. An additive counts as a recipe that you can have any amount of, unless you pass `supply: :on_hand`.
 
@@ -93,6 +94,41 @@ It fails with the first of these that applies:
 
 With 40 stocks, 20 targets and figures of up to four digits, the slowest plan or refusal in test/mill.stet takes about 0.3 s. Longer numbers take longer: if each mass is a quotient with its own four-digit denominator, it can take 2 s. Memory grows with the square of the number of stocks, and time can grow with its cube. Emptying 300 bins took 0.2 s, and 1,000 took 10 s.
 
+## A weighing list
+```stet
+import local/mixtures { Mixture, Stock, Target, plan_weighing }
+
+type Part = protein | fat | water | starch
+
+fn main() {
+  corn = Mixture<Part>.of([(:protein, "8"), (:fat, "4"), (:water, "12"), (:starch, "76")])
+  soy = Mixture<Part>.of([(:protein, "48"), (:fat, "2"), (:water, "10"), (:starch, "40")])
+  oil = Mixture<Part>.of([(:fat, "100")])
+  stocks = [Stock(corn, price: "0.2"), Stock(soy, price: "0.5"), Stock(oil, price: "1")]
+  targets = [Target<Part>.exactly([:protein], "16%"), Target<Part>.exactly([:fat], "5%")]
+
+  // The exact plan takes 187000/239 of corn, but the scale reads in steps of 0.1.
+  list = plan_weighing("1000", stocks, targets, step: "0.1")
+  Console.print("weigh {list.masses} for {list.cost}")  // weigh [782.4, 202.9, 14.6] for 272.53
+  Console.print("{list.batch.total()} in all")  // 999.9 in all
+
+  for miss in list.missed {
+    real = if miss.share is some(share) { share.to_percent(3) } else { "nothing" }
+    Console.print("target number {miss.index + 1} gets {real}")  // target number 2 gets 4.996%
+  }
+}
+```
+
+`plan_weighing` starts from the plan that `plan_batch` gives. `step` is one mass for all the stocks, and needn't be a power of ten, so 25 means whole sacks. The `WeighingList` has:
+
+- `masses`, with the plan's whole mass for each stock, rounded to the nearest whole number of steps. A half goes up, and a small mass may become 0. But a mass goes down if going up would take more than is on hand, so a plan to empty a bin of 390 takes 375 in steps of 25.
+- The `batch` that those masses make, and their `cost`, both exact.
+- `missed`, with a `MissedTarget` for each target that this batch misses, in order. That has the target's `index`, which counts from 0, and the `share` that it really has of the weighed batch, without the left-out components. If every mass becomes 0, the batch is empty, and misses every target with a `share` of none.
+
+Each stock is rounded by itself, and no other makes up the difference. So the batch may be off your mass and your targets, and it isn't refused for that: look at `missed` and the batch's `total()`.
+
+A step of 0 fails with `NoStep`, before anything else. Otherwise it fails just as `plan_batch` does.
+
 ## Numbers
 A `Mass` is a `Fraction`, which is 0 or more, in any unit that you keep to. A `Share` runs from 0 to 1.
 
@@ -120,6 +156,9 @@ A mixture keeps its masses over one denominator, so many different denominators 
 - A plan's batch is exactly what its masses of the stocks make. It has the mass that was asked for and meets every target, and the cost is the sum of those masses times their prices. The plan takes no more than is on hand, and nothing from a stock that's empty or wholly left out.
 - No other masses of the stocks that meet the request cost less. Any that cost the same take less of the first stock where they differ.
 - A batch with some mass is refused exactly when no masses of the stocks meet the request, and with the first refusal that applies. `NotEnoughStock` has the mass wanted and all that there is. `UnmetTarget` names the first target that can't be met with those before it. Every batch that meets those gives it a share in the refusal's range, and some batch gives each end.
+- Each mass on a weighing list is a whole number of steps, and less than one step from the plan's. It's the nearest, with a half going up, or one step less if the nearest is more than is on hand. The list takes no more than is on hand, and nothing from a stock that's empty or wholly left out. Its masses make exactly its batch, at exactly its cost.
+- A weighing list reports just the targets that its batch misses, in order, each with its exact share. The batch is empty, and misses every target with no share, exactly when every mass is 0.
+- A weighing list fails with `NoStep` exactly when the step is 0. Otherwise it's refused exactly when the plan is, and with the same refusal.
 - `masses` lists each component that's present once, with its exact mass. `shares` lists the same ones in the same order, apart from those that are left out, each with its exact share.
 - Two mixtures are `==` exactly when each component has the same mass in both. Fractions and shares are always in lowest terms, and are `==` exactly when their values are equal.
 - `Mixture.of`, `mass_of`, `total`, `share_of` and the arithmetic on fractions are exact.
@@ -131,11 +170,11 @@ A mixture keeps its masses over one denominator, so many different denominators 
 - Each call is proved for the component types that this folder uses it with, which are Int, Text, Bool, some variants and a record. To rely on a claim for your own type, put a claim on your function that makes the call, as test/imported.sh does. The prover then searches again for that type, and isn't certain to succeed.
 
 ### What's only tested
-- That planning ends, and how soon. The proofs say that whatever it returns is right. simplex.stet explains why repeats and ties can't make it go around in circles.
+- That planning ends, for a plan or a weighing list, and how soon. The proofs say that whatever it returns is right. simplex.stet explains why repeats and ties can't make it go around in circles.
 - That the order of `masses` is the order in which the components were added.
 - What reading, printing and rounding give, for numbers, mixtures, ranges and refusals.
 - That a number reads back from its text or its bytes.
 - Speed, and that the numbers don't grow when a portion or a separation is poured back.
 - That a program which imports the package still proves. test/examples.sh tries the examples above and the demo, and compares what each example prints with its comments.
 
-tests/model.tests compares the package with a plain model, on generated steps and on every small pair of mixtures. tests/planning_model.tests compares plans and refusals with a search of every corner.
+tests/model.tests compares the package with a plain model, on generated steps and on every small pair of mixtures. tests/planning_model.tests compares plans, weighing lists and refusals with a search of every corner.

@@ -12,7 +12,7 @@ head -n 1 "$package/package.stet" > package.stet
 stet add "$package" local/mixtures
 
 cat > src/main.stet <<'PROGRAM'
-import local/mixtures { Mass, Mixture, Share, Stock, Target, plan_batch }
+import local/mixtures { Mass, Mixture, Share, Stock, Target, plan_batch, plan_weighing }
 
 data Pigment { name: Text, lot: Int }
 
@@ -41,6 +41,13 @@ fn mix_to_order(mass: Mass, stocks: [Stock<Pigment>], target: Target<Pigment>) -
   plan_batch(mass, stocks, [target]).batch
 }
 
+fn mix_by_scale(mass: Mass, stocks: [Stock<Pigment>], target: Target<Pigment>) -> Mixture<Pigment>? {
+  claim if succeeds and result is some(batch) { batch.meets(target, []) }
+
+  list = plan_weighing(mass, stocks, [target], step: "0.5")
+  if list.missed.is_empty() { list.batch } else { none }
+}
+
 // The prover searches differently for each component type. Here, true is active and false is inert.
 fn top_up(edit tank: Mixture<Bool>, delivery: Mixture<Bool>) {
   claim tank.is_sum_of(old tank, delivery)
@@ -56,8 +63,11 @@ fn main() {
   tint(edit paint, blue, "10%", Mixture.of([(blue, "1")]))
   can = fill_can(edit paint, "5")
   order = mix_to_order("2", [Stock(can)], Target.at_least([blue], "10%"))
+  weighed = mix_by_scale("2.3", [Stock(can)], Target.at_least([blue], "10%")) else Mixture.new()
   Console.print("{can.masses().size} {label(can).size} {can == paint} {order.total()}")
+  Console.print("{weighed.total()}")
 }
 PROGRAM
 stet prove
-test "$(stet run src/main.stet)" = "2 2 true 2"
+test "$(stet run src/main.stet)" = "2 2 true 2
+2.5"

@@ -1,6 +1,8 @@
 // Plans batches of a mill's size, and larger, and checks the answers and the times.
 
-import mixtures { Fraction, Mass, Mixture, Share, Stock, Supply, Target, UnmetTarget, plan_batch }
+import mixtures {
+  Fraction, Mass, Mixture, Share, Stock, Supply, Target, UnmetTarget, plan_batch, plan_weighing,
+}
 import random
 
 // This is what's promised for 40 stocks and 20 targets.
@@ -33,7 +35,8 @@ fn main() {
   Console.print("300 stocks: {many_stocks(300).ms()} ms")
 }
 
-// Plans an order, and the same with a last target that's refused. Returns the longer time.
+// Plans an order, its weighing list, and the same order with a last target that's refused. Returns
+// the longest time.
 fn Mill.run(self) -> Duration {
   var rng = random.new(@seed), stocks = List<Stock<Int>>()
   for _ in 0..40 {
@@ -60,6 +63,10 @@ fn Mill.run(self) -> Duration {
   (plan, planning) = timed(() => plan_batch(mass, batch_stocks, targets, leaving_out))
   confirm_batch(plan, mass, batch_stocks, targets, leaving_out)
 
+  step = Fraction(1 + rng.below(9999), 10.pow(rng.below(5)))
+  (list, weighing) = timed(() => plan_weighing(mass, batch_stocks, targets, step, leaving_out))
+  confirm_list(list, plan, step, batch_stocks, targets, leaving_out)
+
   targets[19] = Target.exactly([19], "99.99%")
   (refusal, refusing) = timed(() => refusal_of(mass, batch_stocks, targets, leaving_out))
   confirm(refusal.index == 19)
@@ -74,7 +81,7 @@ fn Mill.run(self) -> Duration {
     )
   }
 
-  max(planning, refusing)
+  max(max(planning, weighing), refusing)
 }
 
 // Returns four digits with the point anywhere among them.
@@ -141,12 +148,7 @@ fn confirm_batch(
   targets: [Target<Int>],
   leaving_out: [Int],
 ) {
-  var batch = Mixture<Int>.new()
-  for i, stock in stocks {
-    var bin = stock.mixture.scaled(if stock.supply is :on_hand { "1" } else { "1000000" })
-    batch.pour(bin.take_mass(plan.masses[i]))
-  }
-
+  var batch = weigh_out(plan.masses, stocks)
   confirm(batch == plan.batch)
   _ = batch.separate(Map.of(leaving_out, component => (component, Share(1, 1))), others: "0%")
   confirm(batch.total() == mass)
@@ -154,6 +156,47 @@ fn confirm_batch(
     share = batch.share_of(target.components[0]) else panic("the batch isn't empty")
     confirm(share.compare(target.lowest) >= 0 and share.compare(target.highest) <= 0)
   }
+}
+
+// Does the same for a weighing list, and compares its masses with the plan's.
+fn confirm_list(
+  list: mixtures.WeighingList<Int>,
+  plan: mixtures.Plan<Int>,
+  step: Mass,
+  stocks: [Stock<Int>],
+  targets: [Target<Int>],
+  leaving_out: [Int],
+) {
+  for i, mass in list.masses {
+    steps = mass.checked_div(step) else panic("the step isn't 0")
+    confirm(steps.denominator.to_u64() == 1)
+    confirm(
+      mass.compare(plan.masses[i].add(step)) < 0 and plan.masses[i].compare(mass.add(step)) < 0
+    )
+  }
+
+  batch = weigh_out(list.masses, stocks)
+  confirm(batch == list.batch)
+  var missed = List<mixtures.MissedTarget>()
+  for index, target in targets {
+    share = batch.share_of(target.components[0], leaving_out)
+    is_met =
+      share is some(real) and real.compare(target.lowest) >= 0 and real.compare(target.highest) <= 0
+    if not is_met { missed.push(mixtures.MissedTarget { index, share }) }
+  }
+
+  confirm(missed == list.missed)
+}
+
+// Fails if a mass is more than is on hand.
+fn weigh_out(masses: [Mass], stocks: [Stock<Int>]) -> Mixture<Int> {
+  var batch = Mixture<Int>.new()
+  for i, stock in stocks {
+    var bin = stock.mixture.scaled(if stock.supply is :on_hand { "1" } else { "1000000" })
+    batch.pour(bin.take_mass(masses[i]))
+  }
+
+  batch
 }
 
 fn timed<R: Owned, E>(work: fn() -> R fails E) -> (R, Duration) fails E {

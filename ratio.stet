@@ -299,6 +299,8 @@ pub proof fn shares_compare_as_parts_do(part: Ratio, whole: Ratio, share: Ratio,
   prove whole.times(share).top * other.times(whole).bottom == left * common
     and other.times(whole).top * whole.times(share).bottom == right * common
   prove common > 0
+
+  // The common factor cancels, whichever way the two are compared.
   prove (left * common < right * common) == (left < right)
   prove (right * common < left * common) == (right < left)
 }

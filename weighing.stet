@@ -27,8 +27,8 @@ pub NoStep is Shown {
   }
 }
 
-// Whether `mass` is the whole number of steps that's nearest to `planned`, or one step less if the
-// stock doesn't have that much.
+// Whether `mass` is the whole number of steps that's nearest to `planned`, or is one step less and
+// the stock doesn't have the nearest. With `can_spare`, that leaves just one mass.
 pub spec fn Stock.rounds_to(self, planned: Ratio, step: Ratio, mass: Ratio) -> Bool {
   more = mass.plus(step)
   is_short = @supply is :on_hand and @mixture.total_mass().is_below(more)

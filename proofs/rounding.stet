@@ -14,9 +14,7 @@ proof fn rounding_down(number: Ratio, step: Ratio, count: Count, rounded: Ratio)
   exact = step.times(Ratio { top: count.value, bottom: 1 })
   prove rounded.equals(exact)
   prove exact.is_at_most(number) and number.is_below(exact.plus(step))
-  ratio.equal_ratios_compare_alike(rounded, exact, number)
   ratio.equal_terms_have_equal_sums(rounded, exact, step, step)
-  ratio.equal_ratios_compare_alike(rounded.plus(step), exact.plus(step), number)
 }
 
 proof fn one_more_step(below: Ratio, step: Ratio, above: Ratio) {
@@ -60,7 +58,6 @@ proof fn between_two_steps(exact: Ratio, step: Ratio, below: Ratio, middle: Rati
   ratio.equal_ratios_compare_alike(middle, below.plus(half), exact)
   if middle.is_at_most(exact) {
     ratio.larger_terms_have_larger_sums(below.plus(half), exact, half, half)
-    prove below.plus(half).plus(half).equals(below.plus(step))
     ratio.equal_ratios_compare_alike(
       below.plus(half).plus(half),
       below.plus(step),
@@ -69,6 +66,8 @@ proof fn between_two_steps(exact: Ratio, step: Ratio, below: Ratio, middle: Rati
     ratio.equal_ratios_compare_alike(above, below.plus(step), exact.plus(half))
     ratio.equal_ratios_compare_alike(above, below.plus(step), exact)
     half_a_step_up(exact, step, below.plus(step))
+
+    // `above` is the same number in other terms.
     half_a_step_up(exact, step, above)
   }
 }
@@ -91,6 +90,4 @@ proof fn stays_within_the_limit(
 
   claim below.is_at_most(limit)
   claim limit.is_below(above) == limit.is_below(below.plus(step))
-
-  ratio.equal_ratios_compare_alike(above, below.plus(step), limit)
 }

@@ -40,5 +40,7 @@ proof fn Mixture.is_empty_just_if_nothing_is_taken(
 
   @view_is_weighted(masses, stocks, leaving_out)
   requests.weighted_is_zero(masses, counted, @total_in_view(leaving_out))
+
+  // The same goes for the whole mass.
   requests.weighted_is_zero(masses, wholes, @total_mass())
 }

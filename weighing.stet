@@ -36,6 +36,19 @@ pub spec fn Stock.rounds_to(self, planned: Ratio, step: Ratio, mass: Ratio) -> B
     and (is_nearest(mass, planned, step) or (is_short and is_nearest(more, planned, step)))
 }
 
+// Whether each of these masses is a recipe's mass for that stock, rounded to the step.
+pub spec fn is_rounded<C: Key + Copy + Owned>(
+  masses: [Ratio],
+  exact: Recipe,
+  step: Ratio,
+  stocks: [Stock<C>],
+) -> Bool {
+  masses.size == stocks.size and exact.masses.size == stocks.size and every i in 0..stocks.size {
+    stocks[i].rounds_to(exact.masses[i], step, masses[i])
+      and is_within_a_step(masses[i], exact.masses[i], step)
+  }
+}
+
 // Whether a mixture has nothing in view, or gives a target a share that it doesn't allow.
 pub spec fn Mixture.misses(self, target: Target<C>, leaving_out: [C]) -> Bool {
   @total_in_view(leaving_out).is_zero() or not @meets(target, leaving_out)
@@ -87,20 +100,21 @@ pub fn plan_weighing<C: Key + Copy + Owned>(
 ) -> WeighingList<C> fails NoStep | NoMass | NotEnoughStock | UnmetTarget {
   spec request = request_for(mass, stocks, targets, leaving_out)
   spec has_step = not step.value().is_zero()
+  spec has_mass = not mass.value().is_zero()
 
   claim never panics except ["deep recursion"]
   claim (fails NoStep) == not has_step
-  claim succeeds == (has_step and plan_batch(mass, stocks, targets, leaving_out) returns _)
-  claim if fails NoMass(_) {
-    plan_batch(mass, stocks, targets, leaving_out) fails NoMass(_)
-  }
 
+  // With a step, the refusals are those that `plan_batch` claims.
+  claim succeeds == (has_step and has_mass and request.can_meet(targets.size))
+  claim (fails NoMass) == (has_step and not has_mass)
+  claim (fails NotEnoughStock) == (has_step and has_mass and not request.can_meet(0))
   claim if fails NotEnoughStock(refusal) {
-    plan_batch(mass, stocks, targets, leaving_out) fails NotEnoughStock(same) and same == refusal
+    refusal.wanted == mass and request.has_only(refusal.available.value())
   }
 
   claim if fails UnmetTarget(refusal) {
-    plan_batch(mass, stocks, targets, leaving_out) fails UnmetTarget(same) and same == refusal
+    request.stops_at(refusal.index, refusal.lowest.value(), refusal.highest.value())
   }
 
   claim if succeeds {
@@ -108,10 +122,9 @@ pub fn plan_weighing<C: Key + Copy + Owned>(
       and every i in 0..stocks.size { stocks[i].can_spare(result.masses[i].value(), leaving_out) }
   }
 
-  claim if succeeds and plan_batch(mass, stocks, targets, leaving_out) returns exact {
-    every i in 0..stocks.size {
-      stocks[i].rounds_to(exact.masses[i].value(), step.value(), result.masses[i].value())
-        and is_within_a_step(result.masses[i].value(), exact.masses[i].value(), step.value())
+  claim if succeeds {
+    any exact: Recipe {
+      request.has_plan(exact) and is_rounded(values(result.masses), exact, step.value(), stocks)
     }
   }
 
@@ -143,6 +156,7 @@ pub fn plan_weighing<C: Key + Copy + Owned>(
     masses.push(stock.weighable(plan.masses[i], step))
   }
 
+  prove is_rounded(values(masses), recipe_of(plan.masses), step.value(), stocks)
   batch = batch_of(stocks, masses)
   proof batch.is_empty_just_if_nothing_is_taken(values(masses), stocks, leaving_out)
   prices = stocks.map(stock => stock.price)

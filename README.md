@@ -127,7 +127,7 @@ fn main() {
 
 Each stock is rounded by itself, and no other makes up the difference. So the batch may be off your mass and your targets, and it isn't refused for that: look at `missed` and the batch's `total()`.
 
-A step of 0 fails with `NoStep`, before anything else. Otherwise it fails just as `plan_batch` does.
+A step of 0 fails with `NoStep`, before anything else. Otherwise it fails just as `plan_batch` does. At a mill's size, a list takes about as long as its plan.
 
 ## Numbers
 A `Mass` is a `Fraction`, which is 0 or more, in any unit that you keep to. A `Share` runs from 0 to 1.

@@ -53,7 +53,7 @@ fn main() {
 | 19 | 0.04 s | 79 s |
 | Order 10's targets, once it's taken, with the last changed to exactly 99% and so refused | 0.13 s | 69 s |
 
-The first 20 orders and that refusal took nearly 8 minutes in all. A mill that repeats one order, with ranges for its targets, slows too: from 0.04 s to 1.5 s for its second plan, and 21 s for its 30th.
+The first 20 orders and that refusal took about 9 minutes in all. A mill that repeats one order, with ranges for its targets, slows too: from 0.04 s to 1.5 s for its second plan, and 21 s for its 30th.
 
 ### Bug 2, which is minor: a refusal takes up to 20 s if the masses are four-digit quotients
 **Input.** 40 stocks on hand, in which each component's mass is a random 1 to 9,999 over a random 1,000 to 9,999, and prices run from 0 to 9.999. The batch is 70% of all that there is, to the nearest whole number. The first 19 targets are each exactly one component's share of all the stocks together, to 0.01%, and the 20th is exactly 99.99%.

@@ -148,17 +148,27 @@ Exact numbers get longer as calls build on each other. While they're short, each
 A mixture keeps its masses over one denominator, so many different denominators make them all long. With masses of 1/1 to 1/16,000, `shares` took 10 s. Decimal masses don't have this cost. A `pour` that brings a new denominator visits every component, so `blend` is faster than a loop of them.
 
 ## What's proved
+Mixtures:
 - Pouring and blending add each component's mass exactly. A portion or a separation, and what it leaves, add up to what was there. A mixture's total is the sum of its components, and no mass is negative.
 - A portion has the share or the mass that was asked for, and the proportions of its mixture. A separation recovers each component at its rate.
 - `take_mass` fails exactly when there's too little, and then reports the mass that was wanted and the mass that there is. A failed `take_mass` or `dilute` changes nothing.
+
+Additions and diluting:
 - Pouring in a suggested addition, or diluting, gives exactly the target. An addition is a multiple of the additive, and with `:on_hand` is no more than there is. Diluting adds only the solvent, in the mass that it returns. If the target is met already, both add nothing.
-- `addition_for` and `dilute` fail with `NoShare` exactly when there's no share to adjust, and its `reachable` is exactly what some amount gives. Otherwise they refuse a target exactly when no amount of the additive or solvent gives it, and the refusal has that target. Its range, like the one from `reach`, starts at the mixture's own share and has exactly the shares that some amount gives, and `includes_limit` is true just when its limit is one of them.
+- `addition_for` and `dilute` fail with `NoShare` exactly when there's no share to adjust. Its `reachable` is the share that adding some would give, if there is one.
+- Otherwise they refuse a target exactly when no amount that the supply allows gives it, and the refusal names that target.
+- The range in that refusal, or from `reach`, starts at the mixture's own share and has exactly the shares that can be reached. `includes_limit` is true just when its limit can be.
+
+Plans and weighing lists:
 - A plan's batch is exactly what its masses of the stocks make. It has the mass that was asked for and meets every target, and the cost is the sum of those masses times their prices. The plan takes no more than is on hand, and nothing from a stock that's empty or wholly left out.
-- No other masses of the stocks that meet the request cost less. Any that cost the same take less of the first stock where they differ.
-- A batch with some mass is refused exactly when no masses of the stocks meet the request, and with the first refusal that applies. `NotEnoughStock` has the mass wanted and all that there is. `UnmetTarget` names the first target that can't be met with those before it. Every batch that meets those gives it a share in the refusal's range, and some batch gives each end.
+- No other way to meet the request costs less. If another costs the same, the plan takes more of the earliest stock on which the two differ.
+- A plan is refused exactly when its mass is 0 or the stocks can't meet the request, and with the first refusal that applies. `NotEnoughStock` has the mass wanted and all that there is.
+- `UnmetTarget` names the first target that can't be met with those before it. Its range has the lowest and the highest share that this target can have while those are met.
 - Each mass on a weighing list is a whole number of steps, and less than one step from the plan's. It's the nearest, with a half going up, or one step less if the nearest is more than is on hand. The list takes no more than is on hand, and nothing from a stock that's empty or wholly left out. Its masses make exactly its batch, at exactly its cost.
 - A weighing list reports just the targets that its batch misses, in order, each with its exact share. The batch is empty, and misses every target with no share, exactly when every mass is 0.
 - A weighing list fails with `NoStep` exactly when the step is 0. Otherwise it's refused exactly when the plan is, and with the same refusal.
+
+Reading a mixture, and numbers:
 - `masses` lists each component that's present once, with its exact mass. `shares` lists the same ones in the same order, apart from those that are left out, each with its exact share.
 - Two mixtures are `==` exactly when each component has the same mass in both. Fractions and shares are always in lowest terms, and are `==` exactly when their values are equal.
 - `Mixture.of`, `mass_of`, `total`, `share_of` and the arithmetic on fractions are exact.
@@ -167,14 +177,17 @@ A mixture keeps its masses over one denominator, so many different denominators 
 ### Where the proofs stop
 - They rely on the claims of `big` and of Stet's standard library.
 - They don't cover running out of memory or time, or of stack in `big`, which multiplies and divides long numbers by halving them recursively.
-- Each call is proved for the component types that this folder uses it with, which are Int, Text, Bool, some variants and a record. To rely on a claim for your own type, put a claim on your function that makes the call, as test/imported.sh does. The prover then searches again for that type, and isn't certain to succeed.
+- "No more than is on hand" is proved for each `:on_hand` stock in your list by itself. If you list one bin twice, a plan or a weighing list may take all of it twice.
+- A call is proved only for the component types that this folder makes it with. Those are among Int, Text, Bool, some variants and a record, but not every call is made with each: `plan_weighing` isn't made with Text, for one. To rely on a claim for your type, put a claim on your function that makes the call, as test/imported.sh does. The prover then searches again for that type, and isn't certain to succeed.
 
 ### What's only tested
 - That planning ends, for a plan or a weighing list, and how soon. The proofs say that whatever it returns is right. simplex.stet explains why repeats and ties can't make it go around in circles.
 - That the order of `masses` is the order in which the components were added.
-- What reading, printing and rounding give, for numbers, mixtures, ranges and refusals.
+- That text is read as the right number, which includes literals such as `"12.5"` and `"5%"`. The proofs start from the number that was read.
+- How numbers, mixtures, ranges and refusals print, and what `to_fixed`, `to_percent` and `to_float` give.
 - That a number reads back from its text or its bytes.
-- Speed, and that the numbers don't grow when a portion or a separation is poured back.
+- Speed. Planning is timed only on fresh stocks, and gets much slower once earlier plans have been taken from them (REVIEWS.md).
+- That the numbers don't grow when a portion or a separation is poured back.
 - That a program which imports the package still proves. test/examples.sh tries the examples above and the demo, and compares what each example prints with its comments.
 
 tests/model.tests compares the package with a plain model, on generated steps and on every small pair of mixtures. tests/planning_model.tests compares plans, weighing lists and refusals with a search of every corner.

@@ -285,3 +285,33 @@ test "masses of any length can be saved as bytes" {
   saved = bytes.try_decode<List<(Text, Mass)>>(bytes.encode(tank.masses()))
   expect saved is some(masses) and Mixture.of(masses) == tank
 }
+
+// Ways to come by more or less of the same material.
+type Handling = draw(Share) | scale(u32, u32) | sample(Share) | top_up(u32, u32)
+
+fn Mixture.handle(edit self, handling: Handling) {
+  match handling {
+    :draw(part) => _ = @take_share(part)
+    :scale(top, bottom) => self = @scaled(Fraction(top, Int(bottom) + 1))
+    :sample(part) => @pour(@take_share(part))
+    :top_up(top, bottom) => @pour(@scaled(Fraction(top, Int(bottom) + 1)))
+  }
+}
+
+// The search's time goes by the length of these numbers.
+test "a plan's search gets the same numbers from any amount of a stock, however it was come by" (
+  masses: List<(Part, u16)>,
+  history: List<Handling>,
+  components: List<Part>,
+  leaving_out: List<Part>,
+) {
+  fresh = mix(masses.map(((part, grams)) => (part, Fraction(grams, 1000))))
+  targets = [Target<Part>.exactly(components, "10%")]
+  expected = problem_for("1", [Stock(fresh)], targets, leaving_out)
+  var bin = copy fresh
+  for handling in history {
+    bin.handle(handling)
+    if bin.is_empty() { return }
+    expect problem_for("1", [Stock(bin)], targets, leaving_out) == expected
+  }
+}

@@ -241,10 +241,12 @@ fn Stock.source(self, leaving_out: [C]) -> Source {
     return Source { counted: Fraction(1), price: @price, limit: Fraction(0), unit: Nat.from_u64(1) }
   }
 
-  // A lot of this size has a whole mass of each component, which keeps the search's numbers short.
-  unit = @mixture.grains.total
+  // This is the smallest lot that has a whole mass of each component, which keeps the search's
+  // numbers short. It depends on the stock's shares, and not on how much of it is left.
+  whole = @mixture.grains.total
+  unit = divide_exactly(whole, @mixture.grains.common_factor(whole))
   limit = if @supply is :on_hand { @mixture.total() } else { none }
-  Source { counted: in_lowest_terms(counted, unit), price: @price, limit, unit }
+  Source { counted: in_lowest_terms(counted, whole), price: @price, limit, unit }
 }
 
 fn Target.band(self, stocks: [Stock<C>], leaving_out: [C]) -> Band {

@@ -74,24 +74,28 @@ fn full_bins() -> List<Stock<Int>> {
 
 // An order asks for the shares of all the bins but the one with its number.
 fn targets_for(order: Int, full: [Stock<Int>]) -> List<Target<Int>> {
-  sample = Mixture.blend((full[..order - 1] + full[order..]).map(bin => bin.mixture))
+  targets_like(Mixture.blend((full[..order - 1] + full[order..]).map(bin => bin.mixture)))
+}
+
+// Returns a target for each of the first 20 components, at its share to the nearest 0.01%.
+pub fn targets_like(sample: Mixture<Int>) -> List<Target<Int>> {
   List.filled_by(20, c => {
-    share = sample.share_of(c + 1) else panic("the bins aren't empty")
+    share = sample.share_of(c + 1) else panic("the sample isn't empty")
     Target<Int>.exactly([c + 1], Share.read(share.to_percent(2)) else panic("it's a share"))
   })
 }
 
 // Fails if a mass is more than is on hand.
-fn take_out(masses: [Mass], edit bins: [Stock<Int>]) {
+pub fn take_out(masses: [Mass], edit bins: [Stock<Int>]) {
   for i, edit bin in bins { _ = bin.mixture.take_mass(masses[i]) }
 }
 
-fn refusal_of(mass: Mass, bins: [Stock<Int>], targets: [Target<Int>]) -> UnmetTarget {
+pub fn refusal_of(mass: Mass, bins: [Stock<Int>], targets: [Target<Int>]) -> UnmetTarget {
   _ = plan_batch(mass, bins, targets) catch UnmetTarget(refusal) { return refusal }
   panic("it wasn't refused")
 }
 
-fn timed<R: Owned, E>(work: fn() -> R fails E) -> (R, Duration) fails E {
+pub fn timed<R: Owned, E>(work: fn() -> R fails E) -> (R, Duration) fails E {
   start = Clock.monotonic()
   answer = work()
   time = Clock.monotonic() - start
@@ -99,6 +103,6 @@ fn timed<R: Owned, E>(work: fn() -> R fails E) -> (R, Duration) fails E {
   (answer, time)
 }
 
-fn confirm(is_right: Bool) {
+pub fn confirm(is_right: Bool) {
   if not is_right { panic("wrong answer") }
 }

@@ -1,0 +1,41 @@
+// Does what test/orders.stet does for harder mills. Their figures run from 0.0001 to 9,999, and
+// their orders use up nearly all that there is. Time it with `stet build`, on an idle machine.
+
+import mixtures { Fraction, Mass, Mixture, Stock, Target, plan_batch }
+import random
+import ../test/orders { confirm, refusal_of, take_out, targets_like, timed }
+
+fn main() {
+  for (seed, component_count) in [(38, 21), (132, 25)] {
+    time = slowest_order(seed, component_count)
+    Console.print("the slowest with {component_count} components: {time.ms()} ms")
+  }
+}
+
+// Each order comes after one that's refused, which is when the search has the most to do.
+fn slowest_order(seed: Int, component_count: Int) -> Duration {
+  var rng = random.new(seed), bins = List<Stock<Int>>(), slowest = 0s
+  for _ in 0..40 {
+    masses: List<(Int, Mass)> = List.filled_by(component_count, c => (c + 1, figure(edit rng)))
+    bins.push(Stock(Mixture.of(masses), figure(edit rng), :on_hand))
+  }
+
+  total = Mixture.blend(bins.map(bin => bin.mixture)).total()
+  mass = Fraction.read(total.mul("0.032").to_fixed(0)) else panic("it's a number")
+  for _ in 1..=30 {
+    sample = Mixture.blend(bins.map(bin => bin.mixture.scaled(Fraction(4 + rng.below(5)))))
+    targets = targets_like(sample)
+    too_rich = targets[..19] + [Target<Int>.exactly([20], "99%")]
+    (refusal, refusing) = timed(() => refusal_of(mass, bins, too_rich))
+    (plan, planning) = timed(() => plan_batch(mass, bins, targets))
+    confirm(refusal.index == 19 and plan.batch.total() == mass)
+    take_out(plan.masses, edit bins)
+    slowest = max(slowest, max(refusing, planning))
+  }
+
+  confirm(bins.count(bin => bin.mixture.is_empty()) >= 10)
+  slowest
+}
+
+// Returns four digits with the point anywhere among them.
+fn figure(edit rng: random.Rng) -> Fraction { Fraction(1 + rng.below(9999), 10.pow(rng.below(5))) }

@@ -225,7 +225,7 @@ fn problem_for<C: Key + Copy + Owned>(
     bands.push(target.band(stocks, leaving_out))
   }
 
-  problem = Problem { mass, sources, bands }
+  problem = Problem(mass, sources, bands)
   proof states_the_request(problem, stocks, targets, leaving_out)
   problem
 }

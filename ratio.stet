@@ -165,6 +165,23 @@ pub proof fn finer_units_keep_the_share(
   same_bottom_cancels(part, whole, share)
 }
 
+// `fine_a` and `fine_b` count `a` and `b` in units that are `pieces` times smaller.
+pub proof fn finer_units_keep_the_order(
+  a: Ratio,
+  b: Ratio,
+  pieces: Int,
+  fine_a: Ratio,
+  fine_b: Ratio,
+) {
+  require pieces > 0, a.equals(Ratio { top: fine_a.top, bottom: pieces * fine_a.bottom })
+  require fine_b.equals(Ratio { top: b.top * pieces, bottom: b.bottom })
+
+  claim fine_a.is_at_most(fine_b) == a.is_at_most(b)
+
+  equal_ratios_compare_alike(a, Ratio { top: fine_a.top, bottom: pieces * fine_a.bottom }, b)
+  equal_ratios_compare_alike(fine_b, Ratio { top: b.top * pieces, bottom: b.bottom }, fine_a)
+}
+
 // Some multiple of a part and of its whole, each added to nothing, still have the same share.
 pub proof fn adding_to_nothing_keeps_the_share(
   no_part: Ratio,

@@ -45,7 +45,26 @@ pub data Source { counted: Fraction, price: Fraction, limit: Fraction?, unit: Na
 // A target. `rates` has the share of each source's whole mass that goes toward it.
 pub data Band { rates: List<Fraction>, lowest: Share, highest: Share }
 
-pub data Problem { mass: Fraction, sources: List<Source>, bands: List<Band> }
+// The search cuts every lot into this many `pieces`, which also only affects its speed.
+pub data Problem { mass: Fraction, sources: List<Source>, bands: List<Band>, pieces: Nat }
+
+// What's left in a bin gets a longer denominator with each plan that's taken from it. With pieces
+// that make the mass and the limits whole, the search only ever multiplies those by short numbers.
+pub fn Problem.new(
+  take mass: Fraction,
+  take sources: List<Source>,
+  take bands: List<Band>,
+) -> Problem {
+  claim result.mass == old mass and result.sources == old sources and result.bands == old bands
+  claim result.pieces.value() > 0
+
+  var pieces = copy mass.denominator
+  for source in sources {
+    if source.limit is some(limit) { pieces = common_multiple(pieces, limit.denominator) }
+  }
+
+  Problem { mass, sources, bands, pieces }
+}
 
 pub spec fn values(numbers: [Fraction]) -> [Ratio] { numbers.map(number => number.value()) }
 
@@ -70,7 +89,9 @@ pub spec fn Problem.value(self) -> Request {
 }
 
 pub spec fn Problem.is_valid(self) -> Bool {
-  @value().is_regular() and every source in @sources { source.unit.value() > 0 }
+  @value().is_regular()
+    and @pieces.value() > 0
+    and every source in @sources { source.unit.value() > 0 }
 }
 
 // Returns the cheapest recipe that takes the most of the first source, then of the second, and so
@@ -329,17 +350,21 @@ fn Problem.supply_constraints(self) -> List<Constraint> {
       }
     }
 
-    constraints.append(@sources[i].constraints(i))
+    constraints.append(@sources[i].constraints(i, @pieces))
   }
 
   constraints
 }
 
-fn Source.constraints(self, index: Size) -> List<Constraint> {
+fn Source.constraints(self, index: Size, pieces: Nat) -> List<Constraint> {
+  proved require pieces.value() > 0
+
   claim all_fit(result, index + 1)
   claim every vector: Vector {
     every mass: Ratio {
-      if @has_mass(vector, index, mass) { meets_all(vector, result) == is_within(mass, @most()) }
+      if @has_mass(vector, index, pieces, mass) {
+        meets_all(vector, result) == is_within(mass, @most())
+      }
     }
   }
 
@@ -347,24 +372,29 @@ fn Source.constraints(self, index: Size) -> List<Constraint> {
   floor = Constraint.at_least(taken, Fraction(0))
   prove every vector: Vector {
     every mass: Ratio {
-      if @has_mass(vector, index, mass) { (floor.form.value(vector) >= 0) == (mass.top >= 0) }
+      if @has_mass(vector, index, pieces, mass) {
+        (floor.form.value(vector) >= 0) == (mass.top >= 0)
+      }
     }
   }
 
   limit = @limit else return [floor]
-  ceiling = Constraint.at_most(taken, limit)
+  most = in_lowest_terms(limit.numerator.mul(pieces), limit.denominator)
+  ceiling = Constraint.at_most(taken, most)
   prove every vector: Vector {
     every mass: Ratio {
-      if @has_mass(vector, index, mass) {
+      if @has_mass(vector, index, pieces, mass) {
         (ceiling.form.value(vector) >= 0) == mass.is_at_most(limit.value())
       }
     }
   } by {
-    if vector.bottom > 0 {
-      ratio.equal_ratios_compare_alike(
+    if @has_mass(vector, index, pieces, mass) {
+      ratio.finer_units_keep_the_order(
         mass,
-        Ratio { top: @unit.value() * vector.top(index), bottom: vector.bottom },
         limit.value(),
+        pieces.value(),
+        Ratio { top: @unit.value() * vector.top(index), bottom: vector.bottom },
+        most.value(),
       )
     }
   }
@@ -408,17 +438,19 @@ fn Problem.between(
 }
 
 fn Problem.masses_at(self, point: Point) -> List<Fraction> {
-  proved require point.tops.size == @sources.size, point.bottom.value() > 0
+  proved require point.tops.size == @sources.size, point.bottom.value() > 0, @pieces.value() > 0
   proved require every top in point.value().tops { top >= 0 }
 
   claim @locates(point.value(), recipe_of(result))
 
+  bottom = @pieces.mul(point.bottom.magnitude)
   var masses = List<Fraction>()
   for i, source in @sources {
-    invariant masses.size == i
-      and every j in 0..i { @sources[j].has_mass(point.value(), j, masses[j].value()) }
+    invariant masses.size == i and every j in 0..i {
+      @sources[j].has_mass(point.value(), j, @pieces, masses[j].value())
+    }
 
-    masses.push(in_lowest_terms(point.tops[i].magnitude.mul(source.unit), point.bottom.magnitude))
+    masses.push(in_lowest_terms(point.tops[i].magnitude.mul(source.unit), bottom))
   }
 
   masses
@@ -465,8 +497,8 @@ fn Problem.row(self, rates: [Fraction]) -> Row {
     factors.push(factor)
   }
 
-  row = Row { form: Form.of(factors), scale }
-  proof @factors_make_a_row(row, factors, values(rates))
+  row = Row { form: Form.of(factors), scale: scale.mul(@pieces) }
+  proof @factors_make_a_row(row, factors, scale.value(), values(rates))
   row
 }
 

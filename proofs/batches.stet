@@ -52,6 +52,7 @@ proof fn states_the_request<C: Key + Copy + Owned>(
   leaving_out: [C],
 ) {
   require problem.mass.value().top > 0,
+    problem.pieces.value() > 0,
     problem.sources.size == stocks.size,
     problem.bands.size == targets.size
   require every i in 0..stocks.size { stocks[i].has_source(problem.sources[i], leaving_out) }

@@ -1,11 +1,13 @@
 // Lemmas that tie recipes to the points that the search looks at. A point's coordinates are the
-// numbers of lots to take from the sources.
+// numbers of pieces of a lot to take from the sources.
 
 part of recipes
 
-spec fn Source.has_mass(self, vector: Vector, index: Int, mass: Ratio) -> Bool {
-  vector.bottom > 0
-    and mass.equals(Ratio { top: @unit.value() * vector.top(index), bottom: vector.bottom })
+spec fn Source.has_mass(self, vector: Vector, index: Int, pieces: Nat, mass: Ratio) -> Bool {
+  vector.bottom > 0 and pieces.value() > 0 and mass.equals(Ratio {
+    top: @unit.value() * vector.top(index),
+    bottom: pieces.value() * vector.bottom,
+  })
 }
 
 // Whether a point and a recipe take the same masses.
@@ -13,7 +15,7 @@ spec fn Problem.locates(self, vector: Vector, recipe: Recipe) -> Bool {
   vector.bottom > 0
     and vector.tops.size == @sources.size
     and recipe.masses.size == @sources.size
-    and every i in 0..@sources.size { @sources[i].has_mass(vector, i, recipe.masses[i]) }
+    and every i in 0..@sources.size { @sources[i].has_mass(vector, i, @pieces, recipe.masses[i]) }
 }
 
 spec fn Source.has_lot_rate(self, rate: Ratio, per_lot: Ratio) -> Bool {
@@ -127,16 +129,18 @@ spec fn Problem.point_of(self, masses: [Ratio]) -> Vector {
   earlier = @point_of(masses[..masses.size - 1])
   finer = last.bottom * @unit_of(masses.size - 1)
   Vector {
-    tops: earlier.tops.map(top => top * finer) + [last.top * earlier.bottom],
+    tops: earlier.tops.map(top => top * finer) + [last.top * @pieces.value() * earlier.bottom],
     bottom: earlier.bottom * finer,
   }
 }
 
 proof fn Problem.point_has_the_masses(self, masses: [Ratio]) {
-  require masses.size <= @sources.size, every source in @sources { source.unit.value() > 0 }
+  require masses.size <= @sources.size, @pieces.value() > 0
+  require every source in @sources { source.unit.value() > 0 }
 
   spec point = @point_of(masses)
-  claim point.bottom > 0 and every i in 0..masses.size { @sources[i].has_mass(point, i, masses[i]) }
+  claim point.bottom > 0
+    and every i in 0..masses.size { @sources[i].has_mass(point, i, @pieces, masses[i]) }
 
   if masses.size > 0 {
     last = masses.size - 1
@@ -144,7 +148,7 @@ proof fn Problem.point_has_the_masses(self, masses: [Ratio]) {
     (earlier, finer) =
       (@point_of(masses[..last]), masses[last].bottom * @sources[last].unit.value())
     prove finer > 0 and point.bottom == earlier.bottom * finer and point.bottom > 0
-    prove every i in 0..last { @sources[i].has_mass(point, i, masses[i]) }
+    prove every i in 0..last { @sources[i].has_mass(point, i, @pieces, masses[i]) }
   }
 }
 
@@ -174,7 +178,7 @@ proof fn Problem.solution_is_allowed(self, point: Vector, count: Int, constraint
 
   recipe = Recipe {
     masses: range_list(0, @sources.size)
-      .map(i => Ratio { top: @unit_of(i) * point.top(i), bottom: point.bottom }),
+      .map(i => Ratio { top: @unit_of(i) * point.top(i), bottom: @pieces.value() * point.bottom }),
   }
 
   prove @locates(point, recipe)
@@ -244,15 +248,15 @@ proof fn Problem.dot_is_weighted(
   vector: Vector,
   recipe: Recipe,
 ) {
-  require @has_factors(factors, scale, rates), @locates(vector, recipe)
+  require @has_factors(factors, scale, rates), @locates(vector, recipe), @pieces.value() > 0
 
   claim weighted(recipe.masses[..factors.size], rates)
-    .equals(Ratio { top: dot(factors, vector), bottom: scale * vector.bottom })
+    .equals(Ratio { top: dot(factors, vector), bottom: scale * @pieces.value() * vector.bottom })
 
   if factors.size > 0 {
     last = factors.size - 1
     @dot_is_weighted(factors[..last], scale, rates, vector, recipe)
-    @sources[last].lots_times_rate(vector, last, recipe.masses[last], rates[last], Ratio {
+    @sources[last].lots_times_rate(vector, last, @pieces, recipe.masses[last], rates[last], Ratio {
       top: factors[last].value(),
       bottom: scale,
     })
@@ -263,14 +267,17 @@ proof fn Source.lots_times_rate(
   self,
   vector: Vector,
   index: Int,
+  pieces: Nat,
   mass: Ratio,
   rate: Ratio,
   per_lot: Ratio,
 ) {
-  require @has_mass(vector, index, mass), @has_lot_rate(rate, per_lot)
+  require @has_mass(vector, index, pieces, mass), @has_lot_rate(rate, per_lot)
 
-  claim mass.times(rate)
-    .equals(Ratio { top: per_lot.top * vector.top(index), bottom: per_lot.bottom * vector.bottom })
+  claim mass.times(rate).equals(Ratio {
+    top: per_lot.top * vector.top(index),
+    bottom: per_lot.bottom * pieces.value() * vector.bottom,
+  })
 }
 
 proof fn dot_on_an_axis(factors: [Nat], axis: Vector, index: Size) {
@@ -286,10 +293,9 @@ proof fn dot_on_an_axis(factors: [Nat], axis: Vector, index: Size) {
   }
 }
 
-proof fn Problem.factors_make_a_row(self, row: Row, factors: [Nat], rates: [Ratio]) {
-  require @is_valid(),
-    factors.size == @sources.size,
-    @has_factors(factors, row.scale.value(), rates)
+proof fn Problem.factors_make_a_row(self, row: Row, factors: [Nat], scale: Int, rates: [Ratio]) {
+  require @is_valid(), factors.size == @sources.size, @has_factors(factors, scale, rates)
+  require row.scale.value() == scale * @pieces.value()
   require every vector: Vector { row.form.value(vector) == dot(factors, vector) }
 
   claim @measures(row, rates)
@@ -310,9 +316,7 @@ proof fn Problem.factors_make_a_row(self, row: Row, factors: [Nat], rates: [Rati
       if @locates(vector, recipe) { row.gives(vector, weighted(recipe.masses, rates)) }
     }
   } by {
-    if @locates(vector, recipe) {
-      @dot_is_weighted(factors, row.scale.value(), rates, vector, recipe)
-    }
+    if @locates(vector, recipe) { @dot_is_weighted(factors, scale, rates, vector, recipe) }
   }
 }
 
@@ -404,7 +408,11 @@ proof fn Problem.tie_break_orders(self, goal: Form, index: Int, pair: Pair) {
   claim (lead(goal, pair.point, pair.rival_point) >= 0) == rival_mass.is_at_most(mass)
 
   unit = @sources[index].unit.value()
-  a = Ratio { top: unit * pair.point.top(index), bottom: pair.point.bottom }
-  b = Ratio { top: unit * pair.rival_point.top(index), bottom: pair.rival_point.bottom }
+  a = Ratio { top: unit * pair.point.top(index), bottom: @pieces.value() * pair.point.bottom }
+  b = Ratio {
+    top: unit * pair.rival_point.top(index),
+    bottom: @pieces.value() * pair.rival_point.bottom,
+  }
+
   ratio.equal_pairs_compare_alike(mass, a, rival_mass, b)
 }

@@ -1,19 +1,23 @@
 // Does what test/orders.stet does for harder mills. Their figures run from 0.0001 to 9,999, and
-// their orders use up nearly all that there is. Time it with `stet build`, on an idle machine.
+// their orders use up much of what there is. Time it with `stet build`, on an idle machine.
 
-import mixtures { Fraction, Mass, Mixture, Stock, Target, plan_batch }
+import mixtures { Fraction, Mass, Mixture, Share, Stock, Target, plan_batch }
 import random
 import ../test/orders { confirm, refusal_of, take_out, targets_like, timed }
 
 fn main() {
   for (seed, component_count) in [(38, 21), (132, 25)] {
-    time = slowest_order(seed, component_count)
+    time = slowest_order(seed, component_count, "3.2%", empty_count: 10)
     Console.print("the slowest with {component_count} components: {time.ms()} ms")
   }
+
+  wide = slowest_order(12, 1000, "1.6%", empty_count: 1)
+  Console.print("the slowest with 1,000 components: {wide.ms()} ms")
 }
 
-// Each order comes after one that's refused, which is when the search has the most to do.
-fn slowest_order(seed: Int, component_count: Int) -> Duration {
+// Each order is for this share of the full bins. It comes after one that's refused, which is when
+// the search has the most to do. At least `empty_count` bins have to run out.
+fn slowest_order(seed: Int, component_count: Int, share: Share, empty_count: Int) -> Duration {
   var rng = random.new(seed), bins = List<Stock<Int>>(), slowest = 0s
   for _ in 0..40 {
     masses: List<(Int, Mass)> = List.filled_by(component_count, c => (c + 1, figure(edit rng)))
@@ -21,7 +25,7 @@ fn slowest_order(seed: Int, component_count: Int) -> Duration {
   }
 
   total = Mixture.blend(bins.map(bin => bin.mixture)).total()
-  mass = Fraction.read(total.mul("0.032").to_fixed(0)) else panic("it's a number")
+  mass = Fraction.read(total.mul(share.fraction).to_fixed(0)) else panic("it's a number")
   for _ in 1..=30 {
     sample = Mixture.blend(bins.map(bin => bin.mixture.scaled(Fraction(4 + rng.below(5)))))
     targets = targets_like(sample)
@@ -33,7 +37,7 @@ fn slowest_order(seed: Int, component_count: Int) -> Duration {
     slowest = max(slowest, max(refusing, planning))
   }
 
-  confirm(bins.count(bin => bin.mixture.is_empty()) >= 10)
+  confirm(bins.count(bin => bin.mixture.is_empty()) >= empty_count)
   slowest
 }
 

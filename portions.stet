@@ -25,9 +25,33 @@ pub fn Mixture.scaled(self, factor: Fraction) -> Mixture<C> {
   claim never panics except ["deep recursion"]
   claim result.is_multiple_of(self, factor.value())
 
-  var scaled = Mixture { grains: Tally<C>.new(), scale: @scale.mul(factor.denominator) }
-  scaled.grains.add_all(@grains, factor.numerator)
+  // Dividing comes first. In a bin that's been drawn from, the counts share a long factor, which
+  // then cancels before anything is multiplied by it.
+  var scaled = Mixture { grains: copy @grains, scale: @scale.mul(factor.denominator) }
   scaled.reduce()
+  grain = in_lowest_terms(factor.numerator, scaled.scale)
+  spec (multiple, reduced, size) = (factor.value(), scaled, grain.value())
+  scaled.grains.multiply(grain.numerator)
+  scaled.scale = grain.denominator
+  proof ratio.dividing_then_multiplying(
+    @total_mass(),
+    multiple,
+    reduced.total_mass(),
+    size,
+    scaled.total_mass(),
+  )
+  prove every component: C {
+    scaled.mass(component).equals(@mass(component).times(multiple))
+  } by {
+    ratio.dividing_then_multiplying(
+      @mass(component),
+      multiple,
+      reduced.mass(component),
+      size,
+      scaled.mass(component),
+    )
+  }
+
   scaled
 }
 

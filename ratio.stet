@@ -210,6 +210,21 @@ pub proof fn adding_to_nothing_keeps_the_share(
   }
 }
 
+// `part` is `whole` over the factor's bottom, and `grain` is the factor's top over `part`'s bottom.
+pub proof fn dividing_then_multiplying(
+  whole: Ratio,
+  factor: Ratio,
+  part: Ratio,
+  grain: Ratio,
+  product: Ratio,
+) {
+  require part.equals(Ratio { top: whole.top, bottom: whole.bottom * factor.bottom })
+  require grain.equals(Ratio { top: factor.top, bottom: part.bottom })
+  require product.top == part.top * grain.top, product.bottom == grain.bottom
+
+  claim product.equals(whole.times(factor))
+}
+
 // `sum` is counted in units that are `a_pieces` times smaller than a's, and `b_pieces` than b's.
 pub proof fn adding_in_common_units(a: Ratio, a_pieces: Int, b: Ratio, b_pieces: Int, sum: Ratio) {
   require sum.bottom == a_pieces * a.bottom, sum.bottom == b_pieces * b.bottom

@@ -168,6 +168,12 @@ pub fn every_kind_of_component(share: Share) {
   every_call(Phase.solid, share)
   every_call(Ingredient.water, share)
   every_call(Lot { name: "clay", number: 1 }, share)
+  every_call(Text("clay"), share)
+
+  // These are the hardest, since the prover can take any mass, share or index for a component.
+  every_call(share.fraction, share)
+  every_call(share, share)
+  every_call(1, share)
 }
 
 fn every_call<C: Key + Copy + Owned>(component: C, share: Share) {

@@ -147,6 +147,11 @@ Exact numbers get longer as calls build on each other. While they're short, each
 
 A mixture keeps its masses over one denominator, so many different denominators make them all long. With masses of 1/1 to 1/16,000, `shares` took 10 s. Decimal masses don't have this cost. A `pour` that brings a new denominator visits every component, so `blend` is faster than a loop of them.
 
+## If your release fails
+`stet release` proves some of this package's claims again for your component type, even if your program has no claims of its own. Its search goes differently for each type, so it may still fail for one that hasn't been tried. It then says that a claim in deps/local.mixtures isn't proved, and names a call such as `plan_batch<YourType>`. That doesn't mean that your answers are wrong, since the package only ever copies, hashes and compares a component.
+
+If that happens, use Int or Text as the component type: number or name your components, and keep your own List or Map from those to your values. Please also report the type and the claim's line, so that the type can be added to proved.stet.
+
 ## What's proved
 Mixtures:
 - Pouring and blending add each component's mass exactly. A portion or a separation, and what it leaves, add up to what was there. A mixture's total is the sum of its components, and no mass is negative.
@@ -178,7 +183,7 @@ Reading a mixture, and numbers:
 - They rely on the claims of `big` and of Stet's standard library.
 - They don't cover running out of memory or time, or of stack in `big`, which multiplies and divides long numbers by halving them recursively.
 - "No more than is on hand" is proved for each `:on_hand` stock in your list by itself. If you list one bin twice, a plan or a weighing list may take all of it twice.
-- A call is proved only for the component types that this folder makes it with. Those are among Int, Text, Bool, some variants and a record, but not every call is made with each: `plan_weighing` isn't made with Text, for one. To rely on a claim for your type, put a claim on your function that makes the call, as test/imported.sh does. The prover then searches again for that type, and isn't certain to succeed.
+- A call is proved only for the component types that this folder makes it with. Every call is proved for Int, Text, Bool, Fraction, Share, two variants and a record. To rely on a claim for your type, put a claim on your function that makes the call, as test/imported.sh does. The prover then searches again for that type, and isn't certain to succeed. See "If your release fails".
 
 ### What's only tested
 - That planning ends, for a plan or a weighing list, and how soon. The proofs say that whatever it returns is right. simplex.stet explains why repeats and ties can't make it go around in circles.
@@ -188,6 +193,6 @@ Reading a mixture, and numbers:
 - That a number reads back from its text or its bytes.
 - Speed. Planning is timed only on fresh stocks, and gets much slower once earlier plans have been taken from them (REVIEWS.md).
 - That the numbers don't grow when a portion or a separation is poured back.
-- That a program which imports the package still proves. test/examples.sh tries the examples above and the demo, and compares what each example prints with its comments.
+- That a program which imports the package still proves, and can be released. test/examples.sh tries the examples above and the demo, and compares what each example prints with its comments. test/released.sh releases a program whose components are fractions.
 
 tests/model.tests compares the package with a plain model, on generated steps and on every small pair of mixtures. tests/planning_model.tests compares plans, weighing lists and refusals with a search of every corner.

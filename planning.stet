@@ -95,6 +95,7 @@ pub spec fn Stock.limit(self, leaving_out: [C]) -> Ratio? {
 
 // Whether a stock has this much if it's only on hand, and isn't used if none of it counts.
 pub spec fn Stock.can_spare(self, mass: Ratio, leaving_out: [C]) -> Bool {
+  opaque
   (@supply is :unlimited or mass.is_at_most(@mixture.total_mass()))
     and (mass.is_zero() or not @mixture.total_in_view(leaving_out).is_zero())
 }
@@ -189,7 +190,7 @@ pub fn plan_batch<C: Key + Copy + Owned>(
   problem = problem_for(mass, stocks, targets, leaving_out)
   proof request.has_the_same_answers(problem.value())
   masses = problem.solve()
-  proof takes_what_stocks_can_spare(values(masses), mass, stocks, targets, leaving_out)
+  proof takes_what_stocks_can_spare(masses, mass, stocks, targets, leaving_out)
   batch = batch_of(stocks, masses)
   proof batch.meets_the_request(values(masses), mass, stocks, targets, leaving_out)
   Plan { cost: problem.cost(masses), masses, batch }

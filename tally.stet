@@ -150,8 +150,7 @@ pub fn Tally.split(self, pieces: Nat, rates: Map<C, Share>, others: Share) -> (T
     }
 
     rate = rates.get(component) else others
-    pieces_taken = divide_exactly(pieces, rate.fraction.denominator).mul(rate.fraction.numerator)
-    pieces_left = pieces.checked_sub(pieces_taken) else panic("a rate is at most 1")
+    (pieces_taken, pieces_left) = split_grain(pieces, rate)
     prove is_split(
       count.value() * pieces.value(),
       rate,
@@ -169,8 +168,21 @@ pub fn Tally.split(self, pieces: Nat, rates: Map<C, Share>, others: Share) -> (T
   (taken, left)
 }
 
+// Returns the pieces of one grain that a rate takes, and those that it leaves.
+fn split_grain(pieces: Nat, rate: Share) -> (Nat, Nat) {
+  proved require divides(rate.value().bottom, pieces.value())
+
+  claim never panics except ["deep recursion"]
+  claim is_split(pieces.value(), rate, result.0.value(), result.1.value())
+
+  taken = divide_exactly(pieces, rate.fraction.denominator).mul(rate.fraction.numerator)
+  left = pieces.checked_sub(taken) else panic("a rate is at most 1")
+  (taken, left)
+}
+
 // Whether `taken` is `rate` of `whole`, and `left` is the rest.
 pub spec fn is_split(whole: Int, rate: Share, taken: Int, left: Int) -> Bool {
+  opaque
   taken + left == whole and taken * rate.value().bottom == whole * rate.value().top
 }
 

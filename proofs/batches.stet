@@ -96,16 +96,16 @@ proof fn states_the_request<C: Key + Copy + Owned>(
 }
 
 proof fn takes_what_stocks_can_spare<C: Key + Copy + Owned>(
-  masses: [Ratio],
+  masses: [Mass],
   mass: Mass,
   stocks: [Stock<C>],
   targets: [Target<C>],
   leaving_out: [C],
 ) {
-  require request_for(mass, stocks, targets, leaving_out).allows(Recipe { masses }, targets.size)
+  require request_for(mass, stocks, targets, leaving_out).allows(recipe_of(masses), targets.size)
 
   claim masses.size == stocks.size
-    and every i in 0..stocks.size { stocks[i].can_spare(masses[i], leaving_out) }
+    and every i in 0..stocks.size { stocks[i].can_spare(masses[i].value(), leaving_out) }
 }
 
 spec fn Mixture.is_portion_of(self, stock: Stock<C>, mass: Ratio) -> Bool {

@@ -145,7 +145,7 @@ Both print exactly, and have `==` and `compare`. A Fraction has `add`, `checked_
 
 Exact numbers get longer as calls build on each other. While they're short, each call on a mixture of 200,000 components takes about 0.2 s at most, and so do 1,000 rounds of pouring and separating (test/large.stet). But `take_mass` and targets divide by a mixture's own masses, which can double the numbers' length each time. A loop that fed, separated and then weighed from one tank took 5 ms for its 10th round, and 10 s for its 16th. For a long simulation, use `take_share`, or start again from rounded masses now and then.
 
-A mixture keeps its masses over one denominator, so many different denominators make them all long. With masses of 1/1 to 1/16,000, `shares` took 10 s. Decimal masses don't have this cost. A `pour` that brings a new denominator visits every component, so `blend` is faster than a loop of them.
+A mixture keeps its masses over one denominator, so many different denominators make them all long. With masses of 1/1 to 1/16,000, `shares` took 10 s. Decimal masses don't have this cost. A `pour` that brings a new denominator visits every component, so `blend` is faster than a loop of them. Pouring a portion back restores the mixture's shortest numbers, so 100,000 lots blend in about 0.3 s whether or not each was sampled (test/lots.stet). A pour of under half of a mixture's components may leave it a denominator that no mass needs, but that isn't passed on to what it's poured into.
 
 ## If your release fails
 `stet release` proves some of this package's claims again for your component type, even if your program has no claims of its own. Its search goes differently for each type, so it may still fail for one that hasn't been tried. It then says that a claim in deps/local.mixtures isn't proved, and names a call such as `plan_batch<YourType>`. That doesn't mean that your answers are wrong, since the package only ever copies, hashes and compares a component.
@@ -192,7 +192,7 @@ Reading a mixture, and numbers:
 - How numbers, mixtures, ranges and refusals print, and what `to_fixed`, `to_percent` and `to_float` give.
 - That a number reads back from its text or its bytes.
 - Speed. Planning is timed only on fresh stocks, and gets much slower once earlier plans have been taken from them (REVIEWS.md).
-- That the numbers don't grow when a portion or a separation is poured back.
+- That the numbers don't grow when a portion or a separation is poured back, and that a lot passes on no denominator that its masses don't need.
 - That a program which imports the package still proves, and can be released. test/examples.sh tries the examples above and the demo, and compares what each example prints with its comments. test/released.sh releases a program whose components are fractions.
 
 tests/model.tests compares the package with a plain model, on generated steps and on every small pair of mixtures. tests/planning_model.tests compares plans, weighing lists and refusals with a search of every corner.

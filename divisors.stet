@@ -54,7 +54,16 @@ pub fn common_multiple(a: Nat, b: Nat) -> Nat {
   claim result.value() > 0
   claim divides(a.value(), result.value()) and divides(b.value(), result.value())
 
-  a.mul(divide_exactly(b, gcd(a, b)))
+  a.mul(missing_factor(a, b))
+}
+
+// Returns the least number that `a` has to be multiplied by for `b` to divide it.
+pub fn missing_factor(a: Nat, b: Nat) -> Nat {
+  proved require a.value() > 0, b.value() > 0
+
+  claim result.value() > 0 and divides(b.value(), a.value() * result.value())
+
+  divide_exactly(b, gcd(a, b))
 }
 
 // Divides a number by one of its factors.

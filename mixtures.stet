@@ -11,7 +11,7 @@ part pouring, portions, separating, shares, targets, planning, weighing
 part proofs/pouring_in, proofs/batches, proofs/weighed_batches
 
 import big { Nat }
-import ./divisors { common_multiple, divide_exactly, divides }
+import ./divisors { common_multiple, divide_exactly, divides, gcd, missing_factor }
 import ./dosing { Concentration, Dosing, readable }
 import ./fraction { in_lowest_terms }
 import ./ratio
@@ -194,13 +194,17 @@ pub Mixture<C: Shown> is Shown {
   }
 }
 
-// Changes to the smallest scale that keeps each count whole. Whatever multiplies the scale ends
-// with this, or the numbers would grow with every call.
-fn Mixture.reduce(edit self) {
+// Changes to the smallest scale that keeps each count whole. Whatever cuts the grains finer has to
+// do this, or the numbers would grow with every call.
+fn Mixture.reduce(edit self) { @cancel(@scale) }
+
+// Divides the scale and the counts by the greatest factor that they all share with `number`.
+fn Mixture.cancel(edit self, number: Nat) {
   claim @total_mass().equals((old self).total_mass())
   claim every component: C { @mass(component).equals((old self).mass(component)) }
 
-  common = @grains.common_factor(@scale)
+  common = @grains.common_factor(gcd(@scale, number))
+  if common.to_u64() == 1 { return }
   @grains.divide(common)
   @scale = divide_exactly(@scale, common)
 }

@@ -256,7 +256,7 @@ test "mixtures are equal when their masses are, however they were made" {
 test "taking a portion and pouring it back doesn't make the numbers grow" {
   var jug = mix([(:water, "9"), (:sugar, "1")])
   for _ in 0..100 { jug.pour(jug.take_share("1/7")) }
-  expect jug == mix([(:water, "9"), (:sugar, "1")]) and jug.scale.to_u64() == 7
+  expect jug == mix([(:water, "9"), (:sugar, "1")]) and jug.scale.to_u64() == 1
 }
 
 test "separating and pouring back doesn't make the numbers grow" {
@@ -265,7 +265,7 @@ test "separating and pouring back doesn't make the numbers grow" {
     jug.pour(jug.separate(Map.of_pairs([(:sugar, "1/3")]), others: "1/7"))
   }
 
-  expect jug == mix([(:water, "9"), (:sugar, "1")]) and jug.scale.to_u64() == 21
+  expect jug == mix([(:water, "9"), (:sugar, "1")]) and jug.scale.to_u64() == 1
 }
 
 test "a tank that was drawn from 1,700 times can be saved as JSON" {

@@ -225,10 +225,20 @@ pub proof fn dividing_then_multiplying(
   claim product.equals(whole.times(factor))
 }
 
-// `sum` is counted in units that are `a_pieces` times smaller than a's, and `b_pieces` than b's.
-pub proof fn adding_in_common_units(a: Ratio, a_pieces: Int, b: Ratio, b_pieces: Int, sum: Ratio) {
-  require sum.bottom == a_pieces * a.bottom, sum.bottom == b_pieces * b.bottom
-  require sum.top == a.top * a_pieces + b.top * b_pieces
+// `sum` is counted in units that are `a_pieces` times smaller than a's. `b_pieces` of them make
+// `b_units` of b's.
+pub proof fn adding_in_common_units(
+  a: Ratio,
+  a_pieces: Int,
+  b: Ratio,
+  b_pieces: Int,
+  b_units: Int,
+  sum: Ratio,
+) {
+  require b_units > 0,
+    sum.bottom == a_pieces * a.bottom,
+    sum.bottom * b_units == b_pieces * b.bottom
+  require (sum.top - a.top * a_pieces) * b_units == b.top * b_pieces
 
   claim sum.equals(a.plus(b))
 }

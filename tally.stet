@@ -101,6 +101,23 @@ pub fn Tally.add_all(edit self, other: Tally<C>, factor: Nat) {
   }
 }
 
+// Adds each of `other`'s counts, divided by a factor that they all have and multiplied by `factor`.
+pub fn Tally.add_quotients(edit self, other: Tally<C>, divisor: Nat, factor: Nat) {
+  proved require other.has_factor(divisor.value())
+
+  claim (@total.value() - (old @total).value()) * divisor.value()
+    == other.total.value() * factor.value()
+  claim every component: C {
+    (@count(component) - (old self).count(component)) * divisor.value()
+      == other.count(component) * factor.value()
+  }
+
+  if divisor.to_u64() == 1 { return @add_all(other, factor) }
+  var quotients = copy other
+  quotients.divide(divisor)
+  @add_all(quotients, factor)
+}
+
 pub fn Tally.multiply(edit self, factor: Nat) {
   claim @total.value() == (old @total).value() * factor.value()
   claim every component: C {

@@ -26,3 +26,16 @@ test "an additive with the same share, or with no mass, changes nothing" {
   expect "{stuck.reach()}" == "only 1/3 (about 33.33%)" and stuck.reach().includes_limit
   expect stuck.multiple_for("1/3") == "0" and stuck.multiple_for("34%") is none
 }
+
+test "a trace's rough percentage reaches its second significant digit" {
+  (end, text) = each<(Share, Text)>(
+    ("1/3000000", "1/3000000 (about 0.000033%)"),
+    ("21/22534", "21/22534 (about 0.093%)"),
+    ("1/1001", "1/1001 (about 0.100%)"),
+    ("1/999", "1/999 (about 0.10%)"),
+    ("1/3", "1/3 (about 33.33%)"),
+    ("0%", "0%"),
+    ("0.0001%", "0.0001%"),
+  )
+  expect "{Reach { current: end, limit: "50%", includes_limit: true }}" == "from {text} up to 50%"
+}

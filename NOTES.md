@@ -22,6 +22,7 @@
 16. A weighing list reports a target just when its batch misses it, with the share that it really has. An empty batch misses every target, with no share.
 17. A step of 0 is refused before anything else. Otherwise a weighing list is refused just when the plan is, and in the same way.
 18. Taking a portion and pouring it back doesn't make later work with that mixture slower.
+19. A share above 0 is never shown as roughly zero in a range or a refusal.
 
 ## Other rules
 - A component that's listed twice in `Mixture.of` has its masses added up.
@@ -32,6 +33,7 @@
 - `dilute` raises the share if the solvent is the component itself.
 - A number's text has no sign, spaces, exponent or separators, and a digit on each side of its point.
 - A number prints as a quotient if its decimal or percentage would have over 5,000 places.
+- In a range, or as the share that `NoShare` offers, a share that prints as a quotient also gets a rough percentage. That has two places from 0.1% up. Below that, it has as many as it takes to reach the exact share's second significant digit, so 1/1001 is about 0.100%.
 - Rounding for display takes a half upward, unless the caller chooses another mode.
 - A batch's target that names no component has a share of 0%.
 - The batch of a plan or a weighing list has its components listed as if the stocks were poured in the order given.

@@ -49,7 +49,17 @@ pub Reach is Shown {
 // A quotient such as 21/22534 is hard to picture, so it gets a percentage too.
 pub fn readable(bound: Share) -> Text {
   exact = "{bound}"
-  if exact.ends_with("%") { exact } else { "{exact} (about {bound.to_percent(2)})" }
+  if exact.ends_with("%") { return exact }
+  "{exact} (about {bound.to_percent(rough_places(bound.fraction))})"
+}
+
+// Returns two, or as many places as it takes to reach a percentage's second significant digit.
+fn rough_places(number: Fraction) -> Size {
+  // The first is in place n if 1% is over 10^(n - 1) times the number, and at most 10^n times it.
+  // The largest whole number below that multiple then has n digits.
+  below = number.denominator.checked_sub(Nat.from_u64(1)) else panic("a denominator isn't 0")
+  multiple = below.div_rem(number.numerator.mul(Nat.from_u64(100))) else return 2
+  multiple.quotient.decimal().size + 1
 }
 
 // The mass of one component, and the mass that it's a share of.

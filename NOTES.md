@@ -16,7 +16,7 @@
 10. If I take the planned masses from my stocks and pour them together, I get exactly the plan's batch, which has the mass that I asked for and meets every target. I'm never told to take more than is on hand, or any of a stock that's empty or wholly left out.
 11. No batch that meets my request is cheaper than the plan. Among equally cheap ones, the plan takes the most of the first stock, then of the second, and so on.
 12. A batch with some mass is refused only if none meets my request, and the refusal's figures are exact.
-13. Planning always ends, whatever is repeated or tied. With 40 stocks, 20 targets and figures of up to four digits, it takes at most 2 seconds. That goes for each of 30 orders if I take each plan from the bins before the next, also when bins run out, and for their weighing lists.
+13. Planning always ends, whatever is repeated or tied. With 40 stocks, 20 targets and decimal figures of up to four digits, it takes at most 2 seconds. That goes for each of 30 orders if I take each plan from the bins before the next, also when bins run out, and for their weighing lists.
 14. Each mass on a weighing list is a whole number of steps, and less than one step from the plan's. It's the nearest, and a half goes up, unless that's more than is on hand. Like a plan, a list never takes more than is on hand, or any of a stock that's empty or wholly left out.
 15. A weighing list's masses make exactly its batch, at exactly its cost.
 16. A weighing list reports a target just when its batch misses it, with the share that it really has. An empty batch misses every target, with no share.

@@ -92,7 +92,20 @@ It fails with the first of these that applies:
 | `NotEnoughStock` | The stocks can't make up the mass. | The mass that's `wanted` and the mass that's `available`, without the left-out components. |
 | `UnmetTarget` | A target can't be met together with those before it. That includes one whose lowest share is above its highest. | The first such target's `index`, which counts from 0, though the message counts from 1. The `lowest` and `highest` share that it can have while the earlier ones are met, both of which can be reached. |
 
-With 40 stocks, 20 targets and figures of up to four digits, the slowest plan or refusal in test/mill.stet takes about 0.3 s. Longer numbers take longer: if each mass is a quotient with its own four-digit denominator, it can take 2 s. Memory grows with the square of the number of stocks, and time can grow with its cube. Emptying 300 bins took 0.2 s, and 1,000 took 10 s.
+With 40 stocks, 20 targets and decimal figures of up to four digits, a plan or a refusal takes at most 2 s. The slowest in test/mill.stet takes under 1 s. That also goes for a mill that takes each of 30 plans from its bins. In test/orders.stet each takes about 0.2 s at most, and with very uneven figures and half of the bins empty, a refusal takes about 1 s (slow/uneven_orders.stet). What's left in the bins gets longer with each plan, so the times keep growing after that.
+
+Masses that are quotients take much longer, and **the time grows with the number of components** in a stock, even those that no target names. If each mass has its own four-digit denominator, then for 40 stocks and 20 targets, allow:
+
+| Components in each stock | A plan | A refusal |
+|-|-|-|
+| 25 | 4 s | 15 s |
+| 50 | 8 s | 30 s |
+| 100 | 15 s | 60 s |
+| 200 | 25 s | 100 s |
+
+Those are about twice the slowest that were measured on a busy machine. The refusal in test/quotients.stet has 100 components, and takes about 10 s. To avoid this cost, enter the masses as decimals.
+
+Memory grows with the square of the number of stocks, and time can grow with its cube. Emptying 300 bins took 0.2 s, and 1,000 took 10 s.
 
 ## A weighing list
 ```stet
@@ -189,9 +202,9 @@ Reading a mixture, and numbers:
 - That planning ends, for a plan or a weighing list, and how soon. The proofs say that whatever it returns is right. simplex.stet explains why repeats and ties can't make it go around in circles.
 - That the order of `masses` is the order in which the components were added.
 - That text is read as the right number, which includes literals such as `"12.5"` and `"5%"`. The proofs start from the number that was read.
-- How numbers, mixtures, ranges and refusals print, and what `to_fixed`, `to_percent` and `to_float` give.
+- How numbers, mixtures, ranges and refusals print, and what `to_fixed`, `to_percent` and `to_float` give. That includes that a share above 0 is never shown as roughly zero.
 - That a number reads back from its text or its bytes.
-- Speed. Planning is timed only on fresh stocks, and gets much slower once earlier plans have been taken from them (REVIEWS.md).
+- Speed, on fresh stocks and on bins that up to 30 plans have been taken from.
 - That the numbers don't grow when a portion or a separation is poured back, and that a lot passes on no denominator that its masses don't need.
 - That a program which imports the package still proves, and can be released. test/examples.sh tries the examples above and the demo, and compares what each example prints with its comments. test/released.sh releases a program whose components are fractions.
 

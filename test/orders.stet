@@ -59,7 +59,7 @@ fn large_orders() -> Duration {
 }
 
 // Returns a number from 1 to 9,973 that looks random.
-fn figure(bin: Int, component: Int) -> Int {
+pub fn figure(bin: Int, component: Int) -> Int {
   var power = 1
   for _ in 0..41 { power = power * (101 * bin + component) % 9973 }
   1 + power

@@ -1,8 +1,5 @@
 # Notes
 
-## Open questions
-- What should a weighing list do if the nearest whole number of steps is more than is on hand? The ticket says to round to the nearest, and doesn't mention supply, but rules 2 and 10 say that I'm never told to take more than there is. So that stock is rounded down: with 390 on hand, all of it planned, and a step of 25, the list takes 375 and not 400. The alternative is to take 400, and report that the stock is short.
-
 ## Rules that must always hold
 1. Nothing is gained or lost. However I pour, portion or separate, each component's masses add up to exactly what they did before.
 2. No mass is ever negative, and I can't take more than there is.
@@ -17,7 +14,7 @@
 11. No batch that meets my request is cheaper than the plan. Among equally cheap ones, the plan takes the most of the first stock, then of the second, and so on.
 12. A batch with some mass is refused only if none meets my request, and the refusal's figures are exact.
 13. Planning always ends, whatever is repeated or tied. With 40 stocks, 20 targets and decimal figures of up to four digits, it takes at most 2 seconds. That goes for each of 30 orders if I take each plan from the bins before the next, also when bins run out, and for their weighing lists.
-14. Each mass on a weighing list is a whole number of steps, and less than one step from the plan's. It's the nearest, and a half goes up, unless that's more than is on hand. Like a plan, a list never takes more than is on hand, or any of a stock that's empty or wholly left out.
+14. Each mass on a weighing list is a whole number of steps, and less than one step from the plan's. It's the nearest, and a half goes up, unless that's more than is on hand, when it goes down a step. Like a plan, a list never takes more than is on hand, or any of a stock that's empty or wholly left out.
 15. A weighing list's masses make exactly its batch, at exactly its cost.
 16. A weighing list reports a target just when its batch misses it, with the share that it really has. An empty batch misses every target, with no share.
 17. A step of 0 is refused before anything else. Otherwise a weighing list is refused just when the plan is, and in the same way.

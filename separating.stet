@@ -30,26 +30,16 @@ pub fn Mixture.separate(edit self, rates: Map<C, Share>, others: Share) -> Mixtu
     @total_mass(),
   )
   prove every component: C {
+    rate = rates.get(component) else others
     (old self).mass(component).equals(recovered.mass(component).plus(@mass(component)))
+      and recovered.mass(component).equals((old self).mass(component).times(rate.value()))
   } by {
-    ratio.cutting_finer_keeps_the_sum(
+    tally.splitting_keeps_the_mass(
       (old self).mass(component),
       pieces.value(),
+      rates.get(component) else others,
       recovered.mass(component),
       @mass(component),
-    )
-  }
-
-  prove every component: C {
-    rate = rates.get(component) else others
-    recovered.mass(component).equals((old self).mass(component).times(rate.value()))
-  } by {
-    rate = rates.get(component) else others
-    ratio.cutting_finer_keeps_the_share(
-      (old self).mass(component),
-      rate.value(),
-      pieces.value(),
-      recovered.mass(component),
     )
   }
 

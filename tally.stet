@@ -3,6 +3,7 @@
 
 import big { Nat }
 import ./divisors { divide_exactly, divides, gcd }
+import ./ratio { Ratio }
 import ./share { Share }
 
 // A component whose count is 0 has no entry.
@@ -201,6 +202,23 @@ fn split_grain(pieces: Nat, rate: Share) -> (Nat, Nat) {
 pub spec fn is_split(whole: Int, rate: Share, taken: Int, left: Int) -> Bool {
   opaque
   taken + left == whole and taken * rate.value().bottom == whole * rate.value().top
+}
+
+// `taken` and `left` are counted in units that are `pieces` times smaller than those of `whole`.
+pub proof fn splitting_keeps_the_mass(
+  whole: Ratio,
+  pieces: Int,
+  rate: Share,
+  taken: Ratio,
+  left: Ratio,
+) {
+  require taken.bottom == whole.bottom * pieces, left.bottom == taken.bottom
+  require is_split(whole.top * pieces, rate, taken.top, left.top)
+
+  claim whole.equals(taken.plus(left)) and taken.equals(whole.times(rate.value()))
+
+  ratio.cutting_finer_keeps_the_sum(whole, pieces, taken, left)
+  ratio.cutting_finer_keeps_the_share(whole, rate.value(), pieces, taken)
 }
 
 // Whether `factor` divides each count, and so the total.

@@ -206,6 +206,6 @@ Reading a mixture, and numbers:
 - That a number reads back from its text or its bytes.
 - Speed, on fresh stocks and on bins that up to 30 plans have been taken from.
 - That the numbers don't grow when a portion or a separation is poured back, and that a lot passes on no denominator that its masses don't need.
-- That a program which imports the package still proves, and can be released. test/examples.sh tries the examples above and the demo, and compares what each example prints with its comments. test/released.sh releases a program whose components are fractions.
+- That a program which imports the package still proves, and can be released. test/examples.sh tries the examples above and the demo, and compares what each example prints with its comments. test/imported.sh also releases a program whose components are fractions.
 
 tests/model.tests compares the package with a plain model, on generated steps and on every small pair of mixtures. tests/planning_model.tests compares plans, weighing lists and refusals with a search of every corner.

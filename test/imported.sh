@@ -1,6 +1,6 @@
 #!/bin/sh
 # Adds this package to a new project, and proves a program whose own claims rest on the package's,
-# with component types of its own.
+# with component types of its own. Then releases one whose components are fractions.
 set -eu
 
 package=$PWD
@@ -71,3 +71,17 @@ PROGRAM
 stet prove
 test "$(stet run src/main.stet)" = "2 2 true 2
 2.5"
+
+# A release proves some of the package's claims again for the program's component type, even if the
+# program has none of its own.
+cat > src/main.stet <<'PROGRAM'
+import local/mixtures { Fraction, Mixture, Stock, Target, plan_weighing }
+
+fn main() {
+  sand = Mixture<Fraction>.of([("0.5", "3"), ("2", "1")])
+  list = plan_weighing("10", [Stock(sand)], [Target<Fraction>.at_least(["2"], "20%")], step: "0.1")
+  Console.print("{list.masses}")
+}
+PROGRAM
+stet release -o out/sand
+test "$(out/sand)" = "[10]"

@@ -179,7 +179,6 @@ pub proof fn finer_units_keep_the_order(
   claim fine_a.is_at_most(fine_b) == a.is_at_most(b)
 
   equal_ratios_compare_alike(a, Ratio { top: fine_a.top, bottom: pieces * fine_a.bottom }, b)
-  equal_ratios_compare_alike(fine_b, Ratio { top: b.top * pieces, bottom: b.bottom }, fine_a)
 }
 
 // Some multiple of a part and of its whole, each added to nothing, still have the same share.
@@ -335,9 +334,12 @@ pub proof fn shares_compare_as_parts_do(part: Ratio, whole: Ratio, share: Ratio,
   claim part.is_below(other.times(whole)) == share.is_below(other)
   claim other.times(whole).is_below(part) == other.is_below(share)
 
+  // The part can stand for the whole times its share.
   equal_ratios_compare_alike(part, whole.times(share), other.times(whole))
   (left, right, common) =
     (share.top * other.bottom, other.top * share.bottom, whole.top * whole.bottom)
+
+  // Both sides are then the shares' own, times a common factor.
   prove whole.times(share).top * other.times(whole).bottom == left * common
     and other.times(whole).top * whole.times(share).bottom == right * common
   prove common > 0

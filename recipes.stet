@@ -261,7 +261,10 @@ fn Problem.best(self, rates: [Fraction], aim: Aim, count: Size) -> List<Fraction
   prove every rival: Recipe {
     if @value().allows(rival, count) { aim.ranks(recipe_of(masses), rival, values(rates)) }
   } by {
+    // A rival's point is a solution, so the search found one that's no worse.
     @locates_a_solution(rival, count, constraints)
+
+    // The goals order those points as the aim orders their recipes.
     prove is_no_better(@point_of(rival.masses), point.value(), goals)
     @goals_rank_recipes(
       goals,

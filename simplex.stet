@@ -261,11 +261,7 @@ fn slide(edit point: Point, side: Form, edge: Point, slope: Integer) {
   claim (point.bottom.value() == 0) == ((old point).bottom.value() == 0)
 
   height = side.at(point)
-  if height.is_zero() {
-    prove point.value()
-      .is_mix(slope.magnitude.value(), slope.value(), point.value(), -height.value(), edge.value())
-    return
-  }
+  if height.is_zero() { return }
 
   point.combine(slope, edge, height)
   point.reduce()

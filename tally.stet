@@ -217,7 +217,10 @@ pub proof fn splitting_keeps_the_mass(
 
   claim whole.equals(taken.plus(left)) and taken.equals(whole.times(rate.value()))
 
+  // The two parts have all of the pieces.
   ratio.cutting_finer_keeps_the_sum(whole, pieces, taken, left)
+
+  // The first has its rate of them.
   ratio.cutting_finer_keeps_the_share(whole, rate.value(), pieces, taken)
 }
 

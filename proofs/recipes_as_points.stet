@@ -304,11 +304,7 @@ proof fn Problem.factors_make_a_row(self, row: Row, factors: [Nat], scale: Int, 
       if axis.is_axis(i) and rates[i].top > 0 { row.form.value(axis) > 0 }
     }
   } by {
-    if axis.is_axis(i) and rates[i].top > 0 {
-      dot_on_an_axis(factors, axis, i)
-
-      prove factors[i].value() > 0
-    }
+    if axis.is_axis(i) and rates[i].top > 0 { dot_on_an_axis(factors, axis, i) }
   }
 
   prove every vector: Vector {

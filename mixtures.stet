@@ -196,7 +196,12 @@ pub Mixture<C: Shown> is Shown {
 
 // Changes to the smallest scale that keeps each count whole. Whatever cuts the grains finer has to
 // do this, or the numbers would grow with every call.
-fn Mixture.reduce(edit self) { @cancel(@scale) }
+fn Mixture.reduce(edit self) {
+  claim @total_mass().equals((old self).total_mass())
+  claim every component: C { @mass(component).equals((old self).mass(component)) }
+
+  @cancel(@scale)
+}
 
 // Divides the scale and the counts by the greatest factor that they all share with `number`.
 fn Mixture.cancel(edit self, number: Nat) {

@@ -161,7 +161,7 @@ Exact numbers get longer as calls build on each other. While they're short, each
 A mixture keeps its masses over one denominator, so many different denominators make them all long. With masses of 1/1 to 1/16,000, `shares` took 10 s. Decimal masses don't have this cost. A `pour` that brings a new denominator visits every component, so `blend` is faster than a loop of them. Pouring a portion back restores the mixture's shortest numbers, so 100,000 lots blend in about 0.3 s whether or not each was sampled (test/lots.stet). A pour of under half of a mixture's components may leave it a denominator that no mass needs, but that isn't passed on to what it's poured into.
 
 ## If your release fails
-`stet release` proves some of this package's claims again for your component type, even if your program has no claims of its own. Its search goes differently for each type, so it may still fail for one that hasn't been tried. It then says that a claim in deps/local.mixtures isn't proved, and names a call such as `plan_batch<YourType>`. That doesn't mean that your answers are wrong, since the package only ever copies, hashes and compares a component.
+`stet release` proves some of this package's claims again for your component type, even if your program has no claims of its own. Its search goes differently for each type, so it may still fail for one that hasn't been tried. It then says that a claim in deps/local.mixtures isn't proved, and names a call such as `plan_batch<YourType>`. That doesn't mean that your answers are wrong, since the package only ever copies, hashes, compares and prints a component.
 
 If that happens, use Int or Text as the component type: number or name your components, and keep your own List or Map from those to your values. Please also report the type and the claim's line, so that the type can be added to proved.stet.
 
@@ -196,7 +196,7 @@ Reading a mixture, and numbers:
 - They rely on the claims of `big` and of Stet's standard library.
 - They don't cover running out of memory or time, or of stack in `big`, which multiplies and divides long numbers by halving them recursively.
 - "No more than is on hand" is proved for each `:on_hand` stock in your list by itself. If you list one bin twice, a plan or a weighing list may take all of it twice.
-- A call is proved only for the component types that this folder makes it with. Every call is proved for Int, Text, Bool, Fraction, Share, two variants and a record. To rely on a claim for your type, put a claim on your function that makes the call, as test/imported.sh does. The prover then searches again for that type, and isn't certain to succeed. See "If your release fails".
+- A call is proved only for the component types that this folder makes it with. Each call in the table of calls is proved for Int, Text, Bool, Fraction, Share, two variants and a record. To rely on a claim for your type, put a claim on your function that makes the call, as test/imported.sh does. The prover then searches again for that type, and isn't certain to succeed. See "If your release fails".
 
 ### What's only tested
 - That planning ends, for a plan or a weighing list, and how soon. The proofs say that whatever it returns is right. simplex.stet explains why repeats and ties can't make it go around in circles.

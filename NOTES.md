@@ -2,24 +2,21 @@
 
 ## Rules that must always hold
 1. Nothing is gained or lost. However I pour, portion or separate, each component's masses add up to exactly what they did before.
-2. No mass is ever negative, and I can't take more than there is.
+2. No mass is ever negative, and I can't take more than there is. Neither a plan nor a weighing list tells me to take more than is on hand, or any of a stock that's empty or wholly left out.
 3. A portion has the same shares as the mixture that it came from, and a separation recovers each component at exactly its rate.
 4. If I pour in the suggested addition, I get exactly the share that I asked for.
-5. If my mixture has a share to adjust, a target is refused only if no addition reaches it. Whenever an addition's target is refused, I'm told exactly what can be reached.
-6. A call that's refused changes nothing, and the masses, target and range in the refusal are true.
+5. I'm refused only what can't be done. If my mixture has a share to adjust, a target is refused only if no addition reaches it, and a batch with some mass is refused only if none meets my request. A step of 0 is refused before anything else, and otherwise a weighing list is refused just when its plan is, and in the same way.
+6. A call that's refused changes nothing, and every figure in the refusal is true and exact. Whenever an addition's target is refused, I'm told exactly what can be reached.
 7. `masses` and `shares` show all that's there, and `==` is true just when every mass is the same.
 8. No call panics on valid input.
 9. A number that I save as bytes loads again. So does one that I save as text, if its numerator and denominator have at most 5,000 digits each.
-10. If I take the planned masses from my stocks and pour them together, I get exactly the plan's batch, which has the mass that I asked for and meets every target. I'm never told to take more than is on hand, or any of a stock that's empty or wholly left out.
-11. No batch that meets my request is cheaper than the plan. Among equally cheap ones, the plan takes the most of the first stock, then of the second, and so on.
-12. A batch with some mass is refused only if none meets my request, and the refusal's figures are exact.
-13. Planning always ends, whatever is repeated or tied. With 40 stocks, 20 targets and decimal figures of up to four digits, it takes at most 2 seconds. That goes for each of 30 orders if I take each plan from the bins before the next, also when bins run out, and for their weighing lists.
-14. Each mass on a weighing list is a whole number of steps, and less than one step from the plan's. It's the nearest, and a half goes up, unless that's more than is on hand, when it goes down a step. Like a plan, a list never takes more than is on hand, or any of a stock that's empty or wholly left out.
-15. A weighing list's masses make exactly its batch, at exactly its cost.
-16. A weighing list reports a target just when its batch misses it, with the share that it really has. An empty batch misses every target, with no share.
-17. A step of 0 is refused before anything else. Otherwise a weighing list is refused just when the plan is, and in the same way.
-18. Taking a portion and pouring it back doesn't make later work with that mixture slower.
-19. A share above 0 is never shown as roughly zero in a range or a refusal.
+10. If I take the masses of a plan or a weighing list from my stocks and pour them together, I get exactly its batch, at exactly its cost.
+11. A plan's batch has the mass that I asked for and meets every target, and no other that does is cheaper. Among equally cheap ones, the plan takes the most of the first stock, then of the second, and so on.
+12. Each mass on a weighing list is a whole number of steps, and less than one step from the plan's. It's the nearest, and a half goes up, unless that's more than is on hand, when it goes down a step.
+13. A weighing list reports a target just when its batch misses it, with the share that it really has. An empty batch misses every target, with no share.
+14. Planning always ends, whatever is repeated or tied. With 40 stocks, 20 targets and decimal figures of up to four digits, it takes at most 2 seconds. That goes for each of 30 orders if I take each plan from the bins before the next, also when bins run out, and for their weighing lists.
+15. Taking a portion and pouring it back doesn't make later work with that mixture slower.
+16. A share above 0 is never shown as roughly zero in a range or a refusal.
 
 ## Other rules
 - A component that's listed twice in `Mixture.of` has its masses added up.

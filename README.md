@@ -208,4 +208,4 @@ Reading a mixture, and numbers:
 - That the numbers don't grow when a portion or a separation is poured back, and that a lot passes on no denominator that its masses don't need.
 - That a program which imports the package still proves, and can be released. test/examples.sh tries the examples above and the demo, and compares what each example prints with its comments. test/imported.sh also releases a program whose components are fractions.
 
-tests/model.tests compares the package with a plain model, on generated steps and on every small pair of mixtures. tests/planning_model.tests compares plans, weighing lists and refusals with a search of every corner.
+user_tests/model.tests compares the package with a plain model, on generated steps and on every small pair of mixtures. user_tests/planning_model.tests compares plans, weighing lists and refusals with a search of every corner.

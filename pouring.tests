@@ -20,3 +20,13 @@ test "a blend doesn't depend on the order of pouring" {
   expect Mixture.blend([c, b, a]) == Mixture.blend([a, b, c])
   expect Mixture<Part>.blend([]).is_empty()
 }
+
+test "small pours that make a whole mass leave no trace in a comparison or a blend" {
+  var tank = Mixture<Text>.of([("a", "1"), ("b", "1"), ("c", "1"), ("d", "1"), ("e", "1")])
+  tank.pour(Mixture.of([("a", "1/3")]))
+  tank.pour(Mixture.of([("a", "2/3")]))
+  expect tank == Mixture.of([("a", "2"), ("b", "1"), ("c", "1"), ("d", "1"), ("e", "1")])
+
+  blend = Mixture.blend([Mixture<Text>.of([("b", "1/7")]), tank])
+  expect "{blend}" == "b: 8/7, a: 2, c: 1, d: 1, e: 1" and blend.total() == "43/7"
+}

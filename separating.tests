@@ -10,3 +10,12 @@ test "a perfect separation leaves no trace, and a rate for what's absent does no
   steam = brine.separate(Map.of_pairs([(:water, "100%"), (:fat, "1/7")]), others: "0%")
   expect steam == mix([(:water, "0.9")]) and brine == mix([(:salt, "2")])
 }
+
+test "a component that's separated entirely comes last once it's poured back" {
+  before = mix([(:water, "6"), (:salt, "1"), (:sugar, "3"), (:fat, "2")])
+  var pan = copy before
+  recovered = pan.separate(Map.of_pairs([(:water, "100%"), (:sugar, "1/3")]), others: "0%")
+  expect "{recovered}" == "water: 6, sugar: 1"
+  pan.pour(recovered)
+  expect "{pan}" == "salt: 1, sugar: 3, fat: 2, water: 6" and pan == before
+}

@@ -2,7 +2,7 @@
 
 import mixtures {
   Mass, MissedTarget, Mixture, NoMass, NoStep, NotEnoughStock, Share, Stock, Target, UnmetTarget,
-  WeighingList, plan_weighing,
+  WeighingList, plan_batch, plan_weighing,
 }
 import ./feeds { Part, barley, corn, exactly, feed, oil, on_hand, soy, tap_water }
 
@@ -136,4 +136,27 @@ test "a step of 0 is refused before anything else" {
   expect plan_weighing("0", stocks, targets, step: "0") fails NoStep(_)
   expect plan_weighing("1000", stocks, [], step: "0") fails NoStep(refusal)
     and "{refusal}" == "can't weigh in steps of 0"
+}
+
+test "a plan empties bins that hold quotients, and its weighing list stays within them" {
+  cheap_soy = Stock(soy().mixture, "0.1")
+  stocks = [on_hand(corn(), "100/3"), on_hand(cheap_soy, "100/7"), barley()]
+  targets = [Target<Part>.at_least([:protein], "15%")]
+  plan = plan_batch("100", stocks, targets)
+  expect plan.masses == ["100/3", "100/7", "1100/21"] and plan.cost == "401/21"
+
+  list = plan_weighing("100", stocks, targets, step: "0.5")
+  expect list.masses == ["33", "14", "52.5"] and list.cost == "19.025" and list.missed.is_empty()
+}
+
+test "a weighed batch lists its components as if just the weighed stocks were poured in order" {
+  (stocks, targets) = ([oil(), soy(), corn()], [exactly(:protein, "16%"), exactly(:fat, "5%")])
+  list = plan_weighing("1000", stocks, targets, step: "10")
+  expect list.masses == ["10", "200", "780"] and list.cost == "266"
+  expect "{list.batch}" == "fat: 45.2, protein: 158.4, water: 113.6, starch: 672.8"
+  expect list.missed == [miss(1, "113/2475")]
+
+  coarse = plan_weighing("1000", stocks, targets, step: "50")
+  expect coarse.masses[0] == "0"
+  expect "{coarse.batch}" == "protein: 160, fat: 36, water: 116, starch: 688"
 }

@@ -3,7 +3,10 @@
 
 import mixtures { Fraction, Mass, Mixture, Share, Stock, Target, plan_batch }
 import random
-import ../test/orders { confirm, refusal_of, take_out, targets_like, timed }
+import ../test/helpers { confirm, random_figure, refusal_of, take_out, targets_like, timed_within }
+
+// This is what's promised for each order.
+const time_limit = 2s
 
 fn main() {
   for (seed, component_count) in [(38, 21), (132, 25)] {
@@ -20,8 +23,9 @@ fn main() {
 fn slowest_order(seed: Int, component_count: Int, share: Share, empty_count: Int) -> Duration {
   var rng = random.new(seed), bins = List<Stock<Int>>(), slowest = 0s
   for _ in 0..40 {
-    masses: List<(Int, Mass)> = List.filled_by(component_count, c => (c + 1, figure(edit rng)))
-    bins.push(Stock(Mixture.of(masses), figure(edit rng), :on_hand))
+    masses: List<(Int, Mass)> =
+      List.filled_by(component_count, c => (c + 1, random_figure(edit rng, least: 1)))
+    bins.push(Stock(Mixture.of(masses), random_figure(edit rng, least: 1), :on_hand))
   }
 
   total = Mixture.blend(bins.map(bin => bin.mixture)).total()
@@ -30,8 +34,8 @@ fn slowest_order(seed: Int, component_count: Int, share: Share, empty_count: Int
     sample = Mixture.blend(bins.map(bin => bin.mixture.scaled(Fraction(4 + rng.below(5)))))
     targets = targets_like(sample)
     too_rich = targets[..19] + [Target<Int>.exactly([20], "99%")]
-    (refusal, refusing) = timed(() => refusal_of(mass, bins, too_rich))
-    (plan, planning) = timed(() => plan_batch(mass, bins, targets))
+    (refusal, refusing) = timed_within(time_limit, () => refusal_of(mass, bins, too_rich))
+    (plan, planning) = timed_within(time_limit, () => plan_batch(mass, bins, targets))
     confirm(refusal.index == 19 and plan.batch.total() == mass)
     take_out(plan.masses, edit bins)
     slowest = max(slowest, max(refusing, planning))
@@ -40,6 +44,3 @@ fn slowest_order(seed: Int, component_count: Int, share: Share, empty_count: Int
   confirm(bins.count(bin => bin.mixture.is_empty()) >= empty_count)
   slowest
 }
-
-// Returns four digits with the point anywhere among them.
-fn figure(edit rng: random.Rng) -> Fraction { Fraction(1 + rng.below(9999), 10.pow(rng.below(5))) }

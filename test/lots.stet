@@ -2,12 +2,13 @@
 // answers and the times.
 
 import mixtures { Fraction, Mass, Mixture }
+import ./helpers { confirm, timed }
 
 fn main() {
   delivered = List.filled_by(100_000, i => lot(i + 1))
   var sampled = copy delivered
   for edit each_lot in sampled { each_lot.pour(each_lot.take_mass("1")) }
-  if sampled != delivered { panic("wrong answer") }
+  confirm(sampled == delivered)
 
   compare("blended at once", delivered, sampled, lots => Mixture.blend(lots))
   compare("poured one by one", delivered, sampled, lots => {
@@ -32,8 +33,8 @@ fn compare(
 ) {
   var before = 1h, after = 1h
   for _ in 0..5 {
-    before = min(before, timed(() => combine(delivered)))
-    after = min(after, timed(() => combine(sampled)))
+    before = min(before, time_to_fill(() => combine(delivered)))
+    after = min(after, time_to_fill(() => combine(sampled)))
     if after <= before * 2 {
       Console.print("{name}: {before.ms()} ms as delivered, and {after.ms()} ms once sampled")
       return
@@ -43,10 +44,8 @@ fn compare(
   panic("too slow: {after} against {before}")
 }
 
-fn timed(combine: fn() -> Mixture<Int>) -> Duration {
-  start = Clock.monotonic()
-  silo = combine()
-  time = Clock.monotonic() - start
-  if silo.total() != "1249497151.782" or silo.mass_of(1) != "49878351.757" { panic("wrong answer") }
+fn time_to_fill(combine: fn() -> Mixture<Int>) -> Duration {
+  (silo, time) = timed(combine)
+  confirm(silo.total() == "1249497151.782" and silo.mass_of(1) == "49878351.757")
   time
 }

@@ -1,9 +1,8 @@
 // Plans batches of a mill's size, and larger, and checks the answers and the times.
 
-import mixtures {
-  Fraction, Mass, Mixture, Share, Stock, Supply, Target, UnmetTarget, plan_batch, plan_weighing,
-}
+import mixtures { Fraction, Mass, Mixture, Share, Stock, Supply, Target, plan_batch, plan_weighing }
 import random
+import ./helpers { confirm, random_figure, refusal_of, timed_within }
 
 // This is what's promised for 40 stocks and 20 targets.
 const time_limit = 2s
@@ -42,7 +41,9 @@ fn Mill.run(self) -> Duration {
   for _ in 0..40 {
     var masses = List<(Int, Mass)>()
     for component in 0..component_count {
-      if @is_dense or rng.below(3) == 0 { masses.push((component, figure(edit rng))) }
+      if @is_dense or rng.below(3) == 0 {
+        masses.push((component, random_figure(edit rng, least: 0)))
+      }
     }
 
     stocks.push(Stock(Mixture.of(masses), Fraction(rng.below(@price_count), 1000), @supply))
@@ -60,15 +61,18 @@ fn Mill.run(self) -> Duration {
   }
 
   batch_stocks = stocks.map(stock => Stock(stock.mixture.scaled("0.1"), stock.price, stock.supply))
-  (plan, planning) = timed(() => plan_batch(mass, batch_stocks, targets, leaving_out))
+  (plan, planning) =
+    timed_within(time_limit, () => plan_batch(mass, batch_stocks, targets, leaving_out))
   confirm_batch(plan, mass, batch_stocks, targets, leaving_out)
 
   step = Fraction(1 + rng.below(9999), 10.pow(rng.below(5)))
-  (list, weighing) = timed(() => plan_weighing(mass, batch_stocks, targets, step, leaving_out))
+  (list, weighing) =
+    timed_within(time_limit, () => plan_weighing(mass, batch_stocks, targets, step, leaving_out))
   confirm_list(list, plan, step, batch_stocks, targets, leaving_out)
 
   targets[19] = Target.exactly([19], "99.99%")
-  (refusal, refusing) = timed(() => refusal_of(mass, batch_stocks, targets, leaving_out))
+  (refusal, refusing) =
+    timed_within(time_limit, () => refusal_of(mass, batch_stocks, targets, leaving_out))
   confirm(refusal.index == 19)
   for end in [refusal.lowest, refusal.highest] {
     targets[19] = Target.exactly([19], end)
@@ -83,9 +87,6 @@ fn Mill.run(self) -> Duration {
 
   max(max(planning, weighing), refusing)
 }
-
-// Returns four digits with the point anywhere among them.
-fn figure(edit rng: random.Rng) -> Fraction { Fraction(rng.below(10_000), 10.pow(rng.below(5))) }
 
 // Stocks and targets come in pairs, and have so few different figures that many corners coincide.
 fn many_ties() -> Duration {
@@ -105,7 +106,7 @@ fn many_ties() -> Duration {
       20,
       i => Target<Int>.exactly([i / 2], sample.share_of(i / 2) else panic("it isn't empty")),
     )
-    (plan, time) = timed(() => plan_batch(sample.total(), stocks, targets))
+    (plan, time) = timed_within(time_limit, () => plan_batch(sample.total(), stocks, targets))
     confirm_batch(plan, sample.total(), stocks, targets, [])
     slowest = max(slowest, time)
   }
@@ -116,7 +117,7 @@ fn many_ties() -> Duration {
 fn many_targets() -> Duration {
   stocks = List.filled_by(40, i => Stock(Mixture<Int>.of([(i % 2, "1")])))
   targets = List.filled(1000, Target<Int>.exactly([1], "1/3"))
-  (plan, time) = timed(() => plan_batch("3", stocks, targets))
+  (plan, time) = timed_within(time_limit, () => plan_batch("3", stocks, targets))
   confirm(plan.masses[..3] == ["2", "1", "0"])
   time
 }
@@ -125,19 +126,9 @@ fn many_targets() -> Duration {
 fn many_stocks(count: Size) -> Duration {
   stocks = List.filled_by(count, i => Stock(Mixture<Int>.of([(i % 2, "1")]), supply: :on_hand))
   targets = [Target<Int>.exactly([1], "50%")]
-  (plan, time) = timed(() => plan_batch(Fraction(count - 2), stocks, targets))
+  (plan, time) = timed_within(time_limit, () => plan_batch(Fraction(count - 2), stocks, targets))
   confirm(plan.masses == List.filled(count - 2, Fraction(1)) + [Fraction(0), Fraction(0)])
   time
-}
-
-fn refusal_of(
-  mass: Mass,
-  stocks: [Stock<Int>],
-  targets: [Target<Int>],
-  leaving_out: [Int],
-) -> UnmetTarget {
-  _ = plan_batch(mass, stocks, targets, leaving_out) catch UnmetTarget(refusal) { return refusal }
-  panic("it wasn't refused")
 }
 
 // Weighs the plan out of the stocks, and checks what that makes.
@@ -197,16 +188,4 @@ fn weigh_out(masses: [Mass], stocks: [Stock<Int>]) -> Mixture<Int> {
   }
 
   batch
-}
-
-fn timed<R: Owned, E>(work: fn() -> R fails E) -> (R, Duration) fails E {
-  start = Clock.monotonic()
-  answer = work()
-  time = Clock.monotonic() - start
-  if time > time_limit { panic("too slow: {time}") }
-  (answer, time)
-}
-
-fn confirm(is_right: Bool) {
-  if not is_right { panic("wrong answer") }
 }

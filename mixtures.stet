@@ -7,7 +7,7 @@ pub module
 // prover.
 must only panic explicitly
 
-part pouring, portions, separating, shares, targets, planning, weighing
+part scales, pouring, portions, separating, shares, targets, planning, weighing
 part proofs/pouring_in, proofs/batches, proofs/weighed_batches
 
 import big { Nat }
@@ -56,6 +56,7 @@ pub type Recipe = requests.Recipe
 //
 // Masses are counted in grains, and `scale` is the number of grains in a unit of mass. It needn't
 // be the smallest that makes each count whole, so equal mixtures may have different fields.
+// scales.stet says when it is.
 pub type Mixture<C: Key + Copy + Owned> { grains: Tally<C>, scale: Nat }
   claim @scale.value() > 0
 
@@ -192,24 +193,4 @@ pub Mixture<C: Shown> is Shown {
     if @is_empty() { return "nothing" }
     @masses().map(((component, mass)) => "{component}: {mass}").join(", ")
   }
-}
-
-// Changes to the smallest scale that keeps each count whole. Whatever cuts the grains finer has to
-// do this, or the numbers would grow with every call.
-fn Mixture.reduce(edit self) {
-  claim @total_mass().equals((old self).total_mass())
-  claim every component: C { @mass(component).equals((old self).mass(component)) }
-
-  @cancel(@scale)
-}
-
-// Divides the scale and the counts by the greatest factor that they all share with `number`.
-fn Mixture.cancel(edit self, number: Nat) {
-  claim @total_mass().equals((old self).total_mass())
-  claim every component: C { @mass(component).equals((old self).mass(component)) }
-
-  common = @grains.common_factor(gcd(@scale, number))
-  if common.to_u64() == 1 { return }
-  @grains.divide(common)
-  @scale = divide_exactly(@scale, common)
 }

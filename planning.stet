@@ -285,7 +285,7 @@ fn batch_of<C: Key + Copy + Owned>(stocks: [Stock<C>], masses: [Mass]) -> Mixtur
 
     portion = stock.portion(masses[i])
     spec before = batch
-    batch.add(portion)
+    batch.pour_unreduced(portion)
     proof batch.has_one_more_portion(before, portion, values(masses), i, stocks)
   }
 

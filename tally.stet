@@ -1,5 +1,6 @@
 // Whole numbers of grains, by component. A mixture is a tally and a size of grain, so the loops
-// here need no fractions, and no greatest common divisor for each component.
+// here need no fractions, and no greatest common divisor for each component. scales.stet
+// decides when the grains get finer or coarser.
 
 import big { Nat }
 import ./divisors { divide_exactly, divides, gcd }
@@ -80,8 +81,25 @@ pub fn Tally.add(edit self, component: C, count: Nat) {
   @total = @total.add(count)
 }
 
+// Adds each of `other`'s counts, divided by a factor that they all have and multiplied by `factor`.
+pub fn Tally.add_scaled(edit self, other: Tally<C>, divisor: Nat, factor: Nat) {
+  proved require other.has_factor(divisor.value())
+
+  claim (@total.value() - (old @total).value()) * divisor.value()
+    == other.total.value() * factor.value()
+  claim every component: C {
+    (@count(component) - (old self).count(component)) * divisor.value()
+      == other.count(component) * factor.value()
+  }
+
+  if divisor.to_u64() == 1 { return @add_multiples(other, factor) }
+  var quotients = copy other
+  quotients.divide(divisor)
+  @add_multiples(quotients, factor)
+}
+
 // Adds each of `other`'s counts, multiplied by `factor`.
-pub fn Tally.add_all(edit self, other: Tally<C>, factor: Nat) {
+fn Tally.add_multiples(edit self, other: Tally<C>, factor: Nat) {
   claim @total.value() == (old @total).value() + other.total.value() * factor.value()
   claim every component: C {
     @count(component) == (old self).count(component) + other.count(component) * factor.value()
@@ -102,23 +120,6 @@ pub fn Tally.add_all(edit self, other: Tally<C>, factor: Nat) {
   }
 }
 
-// Adds each of `other`'s counts, divided by a factor that they all have and multiplied by `factor`.
-pub fn Tally.add_quotients(edit self, other: Tally<C>, divisor: Nat, factor: Nat) {
-  proved require other.has_factor(divisor.value())
-
-  claim (@total.value() - (old @total).value()) * divisor.value()
-    == other.total.value() * factor.value()
-  claim every component: C {
-    (@count(component) - (old self).count(component)) * divisor.value()
-      == other.count(component) * factor.value()
-  }
-
-  if divisor.to_u64() == 1 { return @add_all(other, factor) }
-  var quotients = copy other
-  quotients.divide(divisor)
-  @add_all(quotients, factor)
-}
-
 pub fn Tally.multiply(edit self, factor: Nat) {
   claim @total.value() == (old @total).value() * factor.value()
   claim every component: C {
@@ -127,7 +128,7 @@ pub fn Tally.multiply(edit self, factor: Nat) {
 
   if factor.to_u64() == 1 { return }
   var product = Tally<C>.new()
-  product.add_all(self, factor)
+  product.add_multiples(self, factor)
   self = product
 }
 

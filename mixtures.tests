@@ -4,6 +4,39 @@ type Part = water | sugar | salt | fat
 
 fn mix(masses: [(Part, Mass)]) -> Mixture<Part> { Mixture.of(masses) }
 
+// Makes a mixture in kilograms from generated grams.
+fn from_grams(masses: [(Part, u16)]) -> Mixture<Part> {
+  mix(masses.map(((part, grams)) => (part, Fraction(grams, 1000))))
+}
+
+// A step in a mixture's history. Only `two_pours`, which brings in a mass of 1, changes its shares.
+type Handling =
+  | draw(Share)
+  | scale(u32, u32)
+  | top_up(u32, u32)
+  | sample(Share)
+  | separate(Part, Share)
+  | two_pours(Part, Share)
+
+fn handle(edit mixture: Mixture<Part>, handling: Handling) {
+  match handling {
+    :draw(size) => _ = mixture.take_share(size)
+    :scale(top, bottom) => mixture = mixture.scaled(Fraction(top, Int(bottom) + 1))
+    :top_up(top, bottom) => mixture.pour(mixture.scaled(Fraction(top, Int(bottom) + 1)))
+    :sample(size) => mixture.pour(mixture.take_share(size))
+    :separate(part, rate) => mixture.pour(mixture.separate(Map.of_pairs([(part, rate)]), "0%"))
+    :two_pours(part, first) => {
+      for size in [first, first.complement()] { mixture.pour(mix([(part, size.fraction)])) }
+    }
+  }
+}
+
+fn handled(masses: [(Part, u16)], history: [Handling]) -> Mixture<Part> {
+  var mixture = from_grams(masses)
+  for handling in history { handle(edit mixture, handling) }
+  mixture
+}
+
 test "a mixture has the masses that it was given" {
   syrup = mix([(:water, "1/3"), (:sugar, "0.5")])
   expect syrup.mass_of(:water) == "1/3" and syrup.mass_of(:salt).is_zero()
@@ -32,16 +65,4 @@ test "mixtures are equal when their masses are, however they were made" {
   other =
     each(mix([]), mix([(:water, "2")]), mix([(:salt, "1")]), mix([(:water, "1"), (:salt, "1")]))
   expect halves != other and other != halves
-}
-
-// Ways to come by more or less of the same material.
-type Handling = draw(Share) | scale(u32, u32) | sample(Share) | top_up(u32, u32)
-
-fn Mixture.handle(edit self, handling: Handling) {
-  match handling {
-    :draw(part) => _ = @take_share(part)
-    :scale(top, bottom) => self = @scaled(Fraction(top, Int(bottom) + 1))
-    :sample(part) => @pour(@take_share(part))
-    :top_up(top, bottom) => @pour(@scaled(Fraction(top, Int(bottom) + 1)))
-  }
 }

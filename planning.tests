@@ -5,13 +5,13 @@ test "a plan's search gets the same numbers from any amount of a stock, however 
   components: List<Part>,
   leaving_out: List<Part>,
 ) {
-  fresh = mix(masses.map(((part, grams)) => (part, Fraction(grams, 1000))))
   targets = [Target<Part>.exactly(components, "10%")]
-  expected = problem_for("1", [Stock(fresh)], targets, leaving_out)
-  var bin = copy fresh
+  var fresh = from_grams(masses), bin = copy fresh
   for handling in history {
-    bin.handle(handling)
+    handle(edit bin, handling)
+    if handling is :two_pours(_, _) { fresh = Mixture.of(bin.masses()) }
     if bin.is_empty() { return }
-    expect problem_for("1", [Stock(bin)], targets, leaving_out) == expected
+    expect problem_for("1", [Stock(bin)], targets, leaving_out)
+      == problem_for("1", [Stock(fresh)], targets, leaving_out)
   }
 }

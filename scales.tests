@@ -20,7 +20,7 @@ test "portions that are poured back leave a mixture's numbers as they were" (
   masses: List<(Part, u16)>,
   shares: List<Share>,
 ) {
-  fresh = mix(masses.map(((part, grams)) => (part, Fraction(grams, 1000))))
+  fresh = from_grams(masses)
   var jug = copy fresh, portions = List<Mixture<Part>>()
   for part in shares { portions.push(jug.take_share(part)) }
 
@@ -32,30 +32,15 @@ test "portions that are poured back leave a mixture's numbers as they were" (
   expect back == fresh and back.scale == fresh.scale
 }
 
-// Something is taken out and put back, or a mass of 1 is brought in by two pours.
-type Detour = sample(Share) | separate(Part, Share) | two_pours(Part, Share)
-
 test "a lot brings no denominator that its masses don't have, whatever it's been through" (
-  lots: List<(List<(Part, u16)>, List<Detour>)>,
+  deliveries: List<(List<(Part, u16)>, List<Handling>)>,
 ) {
-  var handled = List<Mixture<Part>>(), needed = Nat.from_u64(1)
-  for (masses, detours) in lots {
-    var lot = mix(masses.map(((part, grams)) => (part, Fraction(grams, 1000))))
-    for detour in detours {
-      match detour {
-        :sample(size) => lot.pour(lot.take_share(size))
-        :separate(part, rate) => lot.pour(lot.separate(Map.of_pairs([(part, rate)]), others: "0%"))
-        :two_pours(part, first) => {
-          for size in [first, first.complement()] { lot.pour(mix([(part, size.fraction)])) }
-        }
-      }
-    }
-
+  lots = deliveries.map(((masses, history)) => handled(masses, history))
+  var silo = mix([]), needed = Nat.from_u64(1)
+  for lot in lots {
+    silo.pour(lot)
     needed = common_multiple(needed, lot.least_scale())
-    handled.push(lot)
   }
 
-  var silo = mix([])
-  for lot in handled { silo.pour(lot) }
-  expect needed.div_rem(each(silo, Mixture.blend(handled)).scale)?.remainder == Nat.zero()
+  expect needed.div_rem(each(silo, Mixture.blend(lots)).scale)?.remainder == Nat.zero()
 }

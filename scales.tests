@@ -44,3 +44,31 @@ test "a lot brings no denominator that its masses don't have, whatever it's been
 
   expect needed.div_rem(each(silo, Mixture.blend(lots)).scale)?.remainder == Nat.zero()
 }
+
+fn Mixture.has_least_scale(self) -> Bool { @scale == @least_scale() }
+
+// Returns a mixture of whole masses that's been left with the spare factor 3.
+fn topped_up_in_thirds() -> Mixture<Part> {
+  handled([(:water, 1000), (:sugar, 1000), (:salt, 1000)], [:two_pours(:salt, "1/3")])
+}
+
+test "blending, scaling, portioning and separating leave the smallest scale" (
+  masses: List<(Part, u16)>,
+  history: List<Handling>,
+  size: Share,
+) {
+  var jug = each(handled(masses, history), topped_up_in_thirds()), sieve = copy jug
+  expect Mixture.blend([jug, jug]).has_least_scale() and jug.scaled(size.fraction).has_least_scale()
+  expect jug.take_share(size).has_least_scale() and jug.has_least_scale()
+  expect sieve.separate(Map.of_pairs([(:salt, size)]), others: "50%").has_least_scale()
+  expect sieve.has_least_scale()
+}
+
+test "a small pour may leave a spare factor, which isn't passed on" {
+  lot = topped_up_in_thirds()
+  expect lot.scale.to_u64() == 3 and lot.least_scale().to_u64() == 1
+
+  var silo = mix([])
+  silo.pour_unreduced(lot)
+  expect silo == lot and silo.scale.to_u64() == 1
+}

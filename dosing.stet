@@ -8,6 +8,7 @@ import big { Integer, Nat }
 import ./fraction { Fraction, in_lowest_terms }
 import ./ratio { Ratio }
 import ./share { Share }
+import ./wording { range_text }
 
 // How much of an additive may be used: any amount with its recipe, or no more than it holds.
 pub type Supply = unlimited | on_hand
@@ -34,32 +35,12 @@ pub fn Reach.has(self, target: Share) -> Bool {
   from_current == 0 or if from_limit == 0 { @includes_limit } else { from_current != from_limit }
 }
 
-// A reach prints as "from 5% up to 12%", or as "from 40% down to, but not including, 0%".
 pub Reach is Shown {
   fn text(self) -> Text {
     claim never panics except ["deep recursion"]
 
-    if @current == @limit { return "only {readable(@current)}" }
-    direction = if @current.compare(@limit) < 0 { "up" } else { "down" }
-    to = if @includes_limit { "to" } else { "to, but not including," }
-    "from {readable(@current)} {direction} {to} {readable(@limit)}"
+    range_text(@current, @limit, @includes_limit)
   }
-}
-
-// A quotient such as 21/22534 is hard to picture, so it gets a percentage too.
-pub fn readable(bound: Share) -> Text {
-  exact = "{bound}"
-  if exact.ends_with("%") { return exact }
-  "{exact} (about {bound.to_percent(rough_places(bound.fraction))})"
-}
-
-// Returns two, or as many places as it takes to reach a percentage's second significant digit.
-fn rough_places(number: Fraction) -> Size {
-  // The first is in place n if 1% is over 10^(n - 1) times the number, and at most 10^n times it.
-  // The largest whole number below that multiple then has n digits.
-  below = number.denominator.checked_sub(Nat.from_u64(1)) else panic("a denominator isn't 0")
-  multiple = below.div_rem(number.numerator.mul(Nat.from_u64(100))) else return 2
-  multiple.quotient.decimal().size + 1
 }
 
 // The mass of one component, and the mass that it's a share of.

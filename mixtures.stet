@@ -12,7 +12,7 @@ part proofs/pouring_in, proofs/batches, proofs/weighed_batches
 
 import big { Nat }
 import ./divisors { common_multiple, divide_exactly, divides, gcd, missing_factor }
-import ./dosing { Concentration, Dosing, readable }
+import ./dosing { Concentration, Dosing }
 import ./fraction { in_lowest_terms }
 import ./ratio
 import ./recipes { Band, Problem, Source, recipe_of, values, weighted_sum }
@@ -20,6 +20,7 @@ import ./requests { weighted }
 import ./share
 import ./steps { is_nearest, is_whole_steps, is_within_a_step, round_to_step }
 import ./tally { Tally }
+import ./wording { readable }
 
 // An exact number that's 0 or more.
 pub type Fraction = fraction.Fraction

@@ -5,13 +5,13 @@ part proofs/recipes_as_points
 
 import big { Nat }
 import ./divisors { common_multiple, divide_exactly, divides }
-import ./dosing { Reach }
 import ./fraction { Fraction, in_lowest_terms }
 import ./linear { Form, Point, Vector, dot }
 import ./ratio { Ratio }
 import ./requests { Range, Recipe, Request, is_within, weighted }
 import ./share { Share }
 import ./simplex { Constraint, is_no_better, is_solution, leads_up, meets_all, minimize }
+import ./wording { range_text }
 
 // The stocks can't make up a batch's mass. Neither figure includes the left-out components.
 pub data NotEnoughStock { wanted: Fraction, available: Fraction }
@@ -33,7 +33,7 @@ pub UnmetTarget is Shown {
     claim never panics except ["deep recursion"]
 
     earlier = if @index == 0 { "" } else { " together with those before it" }
-    range = Reach { current: @lowest, limit: @highest, includes_limit: true }
+    range = range_text(@lowest, @highest, includes_end: true)
     "can't meet target number {@index + 1}{earlier}: its share can be {range}"
   }
 }

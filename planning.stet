@@ -239,15 +239,19 @@ fn Stock.source(self, leaving_out: [C]) -> Source {
 
   // A source has to count for something, so one that has run out stands in for a stock like this.
   if counted.is_zero() {
-    return Source { counted: Fraction(1), price: @price, limit: Fraction(0), unit: Nat.from_u64(1) }
+    return Source {
+      counted: Fraction(1),
+      price: @price,
+      limit: Fraction(0),
+      scoop_top: Nat.from_u64(1),
+    }
   }
 
-  // This is the smallest lot that has a whole mass of each component, which keeps the search's
-  // numbers short. It depends on the stock's shares, and not on how much of it is left.
+  // recipe_rows.stet says why a scoop has this top.
   whole = @mixture.grains.total
-  unit = divide_exactly(whole, @mixture.grains.common_factor(whole))
+  scoop_top = divide_exactly(whole, @mixture.grains.common_factor(whole))
   limit = if @supply is :on_hand { @mixture.total() } else { none }
-  Source { counted: in_lowest_terms(counted, whole), price: @price, limit, unit }
+  Source { counted: in_lowest_terms(counted, whole), price: @price, limit, scoop_top }
 }
 
 fn Target.band(self, stocks: [Stock<C>], leaving_out: [C]) -> Band {

@@ -1,6 +1,30 @@
 // Turns a problem into the search's goals and constraints, and the search's answer into a recipe.
+//
+// The search's coordinates aren't masses, but numbers of *scoops*. A scoop of a source has the mass
+//
+//     source.scoop_top / problem.scoop_bottom
+//
+// Any size of scoop gives the same answer. This one keeps the search's factors short, and its time
+// goes by their length:
+// - The top is the least whole mass of the stock that has a whole mass of each component, which
+//   clears the denominators of its rates. It depends on the stock's shares, and not on how much of
+//   it is left. `Stock.source` works it out, since a problem knows nothing of components.
+// - The bottom clears the denominators of the batch's mass and of every limit. Those get longer
+//   with each plan that's taken from a bin, and this way they're only ever multiplied by short
+//   numbers.
 
 part of recipes
+
+fn scoop_bottom_for(mass: Fraction, sources: [Source]) -> Nat {
+  claim result.value() > 0
+
+  var bottom = copy mass.denominator
+  for source in sources {
+    if source.limit is some(limit) { bottom = common_multiple(bottom, limit.denominator) }
+  }
+
+  bottom
+}
 
 type Aim = least | most
 
@@ -75,7 +99,7 @@ fn Problem.goals(self, rates: [Fraction], aim: Aim) -> List<Form> {
     invariant goals.size == i + 2 and goals[0] == start[0] and goals[1] == start[1]
     invariant every j in 0..i { @is_tie_break(goals[j + 2], j) }
 
-    goals.push(Form.single(i, source.unit).negated())
+    goals.push(Form.single(i, source.scoop_top).negated())
   }
 
   proof @row_makes_a_goal(goals[0], mass_row, @value().counted, :least)
@@ -126,50 +150,50 @@ fn Problem.supply_constraints(self) -> List<Constraint> {
       }
     }
 
-    constraints.append(@sources[i].constraints(i, @pieces))
+    constraints.append(@sources[i].constraints(i, @scoop_bottom))
   }
 
   constraints
 }
 
-fn Source.constraints(self, index: Size, pieces: Nat) -> List<Constraint> {
-  proved require pieces.value() > 0
+fn Source.constraints(self, index: Size, scoop_bottom: Nat) -> List<Constraint> {
+  proved require scoop_bottom.value() > 0
 
   claim all_fit(result, index + 1)
   claim every vector: Vector {
     every mass: Ratio {
-      if @has_mass(vector, index, pieces, mass) {
+      if @has_mass(vector, index, scoop_bottom, mass) {
         meets_all(vector, result) == is_within(mass, @most())
       }
     }
   }
 
-  taken = Form.single(index, @unit)
+  taken = Form.single(index, @scoop_top)
   floor = Constraint.at_least(taken, Fraction(0))
   prove every vector: Vector {
     every mass: Ratio {
-      if @has_mass(vector, index, pieces, mass) {
+      if @has_mass(vector, index, scoop_bottom, mass) {
         (floor.form.value(vector) >= 0) == (mass.top >= 0)
       }
     }
   }
 
   limit = @limit else return [floor]
-  most = in_lowest_terms(limit.numerator.mul(pieces), limit.denominator)
+  most = in_lowest_terms(limit.numerator.mul(scoop_bottom), limit.denominator)
   ceiling = Constraint.at_most(taken, most)
   prove every vector: Vector {
     every mass: Ratio {
-      if @has_mass(vector, index, pieces, mass) {
+      if @has_mass(vector, index, scoop_bottom, mass) {
         (ceiling.form.value(vector) >= 0) == mass.is_at_most(limit.value())
       }
     }
   } by {
-    if @has_mass(vector, index, pieces, mass) {
+    if @has_mass(vector, index, scoop_bottom, mass) {
       ratio.finer_units_keep_the_order(
         mass,
         limit.value(),
-        pieces.value(),
-        Ratio { top: @unit.value() * vector.top(index), bottom: vector.bottom },
+        scoop_bottom.value(),
+        Ratio { top: @scoop_top.value() * vector.top(index), bottom: vector.bottom },
         most.value(),
       )
     }
@@ -214,19 +238,21 @@ fn Problem.between(
 }
 
 fn Problem.masses_at(self, point: Point) -> List<Fraction> {
-  proved require point.tops.size == @sources.size, point.bottom.value() > 0, @pieces.value() > 0
+  proved require point.tops.size == @sources.size,
+    point.bottom.value() > 0,
+    @scoop_bottom.value() > 0
   proved require every top in point.value().tops { top >= 0 }
 
   claim @locates(point.value(), recipe_of(result))
 
-  bottom = @pieces.mul(point.bottom.magnitude)
+  bottom = @scoop_bottom.mul(point.bottom.magnitude)
   var masses = List<Fraction>()
   for i, source in @sources {
     invariant masses.size == i and every j in 0..i {
-      @sources[j].has_mass(point.value(), j, @pieces, masses[j].value())
+      @sources[j].has_mass(point.value(), j, @scoop_bottom, masses[j].value())
     }
 
-    masses.push(in_lowest_terms(point.tops[i].magnitude.mul(source.unit), bottom))
+    masses.push(in_lowest_terms(point.tops[i].magnitude.mul(source.scoop_top), bottom))
   }
 
   masses
@@ -246,26 +272,26 @@ fn Problem.row(self, rates: [Fraction]) -> Row {
     }
   }
 
-  var per_lot = List<Fraction>(), scale = Nat.from_u64(1)
+  var per_scoop = List<Fraction>(), scale = Nat.from_u64(1)
   for i, source in @sources {
-    invariant per_lot.size == i and scale.value() > 0
-    invariant every j in 0..i { divides(per_lot[j].denominator.value(), scale.value()) }
+    invariant per_scoop.size == i and scale.value() > 0
+    invariant every j in 0..i { divides(per_scoop[j].denominator.value(), scale.value()) }
     invariant every j in 0..i {
-      @sources[j].has_lot_rate(rates[j].value(), per_lot[j].value())
+      @sources[j].has_scoop_rate(rates[j].value(), per_scoop[j].value())
     }
 
-    rate = in_lowest_terms(rates[i].numerator.mul(source.unit), rates[i].denominator)
+    rate = in_lowest_terms(rates[i].numerator.mul(source.scoop_top), rates[i].denominator)
     scale = common_multiple(scale, rate.denominator)
-    per_lot.push(rate)
+    per_scoop.push(rate)
   }
 
   var factors = List<Nat>()
-  for i, rate in per_lot {
+  for i, rate in per_scoop {
     invariant factors.size == i and @has_factors(factors, scale.value(), values(rates))
 
     factor = rate.numerator.mul(divide_exactly(scale, rate.denominator))
     prove rate.value().equals(Ratio { top: factor.value(), bottom: scale.value() })
-    prove @sources[i].has_lot_rate(rates[i].value(), Ratio {
+    prove @sources[i].has_scoop_rate(rates[i].value(), Ratio {
       top: factor.value(),
       bottom: scale.value(),
     })
@@ -273,7 +299,7 @@ fn Problem.row(self, rates: [Fraction]) -> Row {
     factors.push(factor)
   }
 
-  row = Row { form: Form.of(factors), scale: scale.mul(@pieces) }
+  row = Row { form: Form.of(factors), scale: scale.mul(@scoop_bottom) }
   proof @factors_make_a_row(row, factors, scale.value(), values(rates))
   row
 }

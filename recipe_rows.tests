@@ -8,7 +8,8 @@ fn long(top: u64, bottom: List<u64>) -> Fraction {
 
 // Returns the longest number that the search multiplies a coordinate by.
 fn longest_factor(mass: Fraction, limits: [Fraction]) -> Int {
-  sources = limits.map(limit => Source { counted: "7/8", price: "1", limit, unit: Nat.from_u64(8) })
+  sources =
+    limits.map(limit => Source { counted: "7/8", price: "1", limit, scoop_top: Nat.from_u64(8) })
   band = Band { rates: limits.map(_ => Fraction(3, 8)), lowest: "1/7", highest: "50%" }
   problem = Problem(mass, sources, [band])
   forms = problem.goals(problem.prices(), :least) + problem.constraints(1).map(rule => rule.form)

@@ -17,31 +17,25 @@ import ./simplex { Constraint, is_no_better, is_solution, leads_up, meets_all, m
 import ./wording { range_text }
 
 // A stock, of which the share `counted` goes toward the batch's mass. `limit` is the most that may
-// be taken. The search measures the stock in lots of `unit`, which only affects its speed.
-pub data Source { counted: Fraction, price: Fraction, limit: Fraction?, unit: Nat }
+// be taken.
+pub data Source { counted: Fraction, price: Fraction, limit: Fraction?, scoop_top: Nat }
 
 // A target. `rates` has the share of each source's whole mass that goes toward it.
 pub data Band { rates: List<Fraction>, lowest: Share, highest: Share }
 
-// The search cuts every lot into this many `pieces`, which also only affects its speed.
-pub data Problem { mass: Fraction, sources: List<Source>, bands: List<Band>, pieces: Nat }
+// A request in numbers. The search measures each source in scoops, whose mass is its `scoop_top`
+// over `scoop_bottom`. recipe_rows.stet says how those two are chosen.
+pub data Problem { mass: Fraction, sources: List<Source>, bands: List<Band>, scoop_bottom: Nat }
 
-// What's left in a bin gets a longer denominator with each plan that's taken from it. With pieces
-// that make the mass and the limits whole, the search only ever multiplies those by short numbers.
 pub fn Problem.new(
   take mass: Fraction,
   take sources: List<Source>,
   take bands: List<Band>,
 ) -> Problem {
   claim result.mass == old mass and result.sources == old sources and result.bands == old bands
-  claim result.pieces.value() > 0
+  claim result.scoop_bottom.value() > 0
 
-  var pieces = copy mass.denominator
-  for source in sources {
-    if source.limit is some(limit) { pieces = common_multiple(pieces, limit.denominator) }
-  }
-
-  Problem { mass, sources, bands, pieces }
+  Problem { scoop_bottom: scoop_bottom_for(mass, sources), mass, sources, bands }
 }
 
 pub spec fn values(numbers: [Fraction]) -> [Ratio] { numbers.map(number => number.value()) }
@@ -68,8 +62,8 @@ pub spec fn Problem.value(self) -> Request {
 
 pub spec fn Problem.is_valid(self) -> Bool {
   @value().is_regular()
-    and @pieces.value() > 0
-    and every source in @sources { source.unit.value() > 0 }
+    and @scoop_bottom.value() > 0
+    and every source in @sources { source.scoop_top.value() > 0 }
 }
 
 // Returns the cheapest recipe that takes the most of the first source, then of the second, and so

@@ -5,7 +5,7 @@ part of mixtures
 spec fn Stock.has_source(self, source: Source, leaving_out: [C]) -> Bool {
   counted = @share_of(@mixture.total_in_view(leaving_out))
   source.price == @price
-    and source.unit.value() > 0
+    and source.scoop_top.value() > 0
     and source.counted.value().top > 0
     and requests.are_like_limits(@limit(leaving_out), source.most())
     and if counted.is_zero() {
@@ -52,7 +52,7 @@ proof fn states_the_request<C: Key + Copy + Owned>(
   leaving_out: [C],
 ) {
   require problem.mass.value().top > 0,
-    problem.pieces.value() > 0,
+    problem.scoop_bottom.value() > 0,
     problem.sources.size == stocks.size,
     problem.bands.size == targets.size
   require every i in 0..stocks.size { stocks[i].has_source(problem.sources[i], leaving_out) }
@@ -65,7 +65,7 @@ proof fn states_the_request<C: Key + Copy + Owned>(
   prove every i in 0..stocks.size {
     request.prices[i] == stated.prices[i]
       and stated.counted[i].top > 0
-      and problem.sources[i].unit.value() > 0
+      and problem.sources[i].scoop_top.value() > 0
       and requests.is_within(Ratio { top: 0, bottom: 1 }, stated.limits[i])
       and requests.are_like_limits(request.limits[i], stated.limits[i])
       and (requests.is_nothing(request.limits[i]) or request.counted[i].equals(stated.counted[i]))

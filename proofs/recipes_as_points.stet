@@ -1,12 +1,12 @@
 // Lemmas that tie recipes to the points that the search looks at. A point's coordinates are the
-// numbers of pieces of a lot to take from the sources.
+// numbers of scoops to take from the sources.
 
 part of recipes
 
-spec fn Source.has_mass(self, vector: Vector, index: Int, pieces: Nat, mass: Ratio) -> Bool {
-  vector.bottom > 0 and pieces.value() > 0 and mass.equals(Ratio {
-    top: @unit.value() * vector.top(index),
-    bottom: pieces.value() * vector.bottom,
+spec fn Source.has_mass(self, vector: Vector, index: Int, scoop_bottom: Nat, mass: Ratio) -> Bool {
+  vector.bottom > 0 and scoop_bottom.value() > 0 and mass.equals(Ratio {
+    top: @scoop_top.value() * vector.top(index),
+    bottom: scoop_bottom.value() * vector.bottom,
   })
 }
 
@@ -15,11 +15,13 @@ spec fn Problem.locates(self, vector: Vector, recipe: Recipe) -> Bool {
   vector.bottom > 0
     and vector.tops.size == @sources.size
     and recipe.masses.size == @sources.size
-    and every i in 0..@sources.size { @sources[i].has_mass(vector, i, @pieces, recipe.masses[i]) }
+    and every i in 0..@sources.size {
+      @sources[i].has_mass(vector, i, @scoop_bottom, recipe.masses[i])
+    }
 }
 
-spec fn Source.has_lot_rate(self, rate: Ratio, per_lot: Ratio) -> Bool {
-  per_lot.equals(Ratio { top: rate.top * @unit.value(), bottom: rate.bottom })
+spec fn Source.has_scoop_rate(self, rate: Ratio, per_scoop: Ratio) -> Bool {
+  per_scoop.equals(Ratio { top: rate.top * @scoop_top.value(), bottom: rate.bottom })
 }
 
 spec fn Problem.has_factors(self, factors: [Nat], scale: Int, rates: [Ratio]) -> Bool {
@@ -27,7 +29,7 @@ spec fn Problem.has_factors(self, factors: [Nat], scale: Int, rates: [Ratio]) ->
     and factors.size <= @sources.size
     and rates.size == @sources.size
     and every i in 0..factors.size {
-      @sources[i].has_lot_rate(rates[i], Ratio { top: factors[i].value(), bottom: scale })
+      @sources[i].has_scoop_rate(rates[i], Ratio { top: factors[i].value(), bottom: scale })
     }
 }
 
@@ -106,7 +108,7 @@ spec data Pair { point: Vector, recipe: Recipe, rival_point: Vector, rival: Reci
 spec fn Problem.is_tie_break(self, goal: Form, index: Int) -> Bool {
   source = @sources.get(index) else return false
   every vector: Vector {
-    goal.value(vector) == -(source.unit.value() * vector.top(index))
+    goal.value(vector) == -(source.scoop_top.value() * vector.top(index))
   }
 }
 
@@ -117,8 +119,8 @@ spec fn Problem.has_goals(self, goals: [Form], rates: [Ratio], aim: Aim) -> Bool
     and every i in 0..@sources.size { @is_tie_break(goals[i + 2], i) }
 }
 
-spec fn Problem.unit_of(self, index: Int) -> Int {
-  if @sources.get(index) is some(source) { source.unit.value() } else { 1 }
+spec fn Problem.scoop_top_of(self, index: Int) -> Int {
+  if @sources.get(index) is some(source) { source.scoop_top.value() } else { 1 }
 }
 
 // The point that takes these masses from the first sources.
@@ -127,32 +129,33 @@ spec fn Problem.point_of(self, masses: [Ratio]) -> Vector {
 
   last = masses.last() else return Vector { tops: [], bottom: 1 }
   earlier = @point_of(masses[..masses.size - 1])
-  finer = last.bottom * @unit_of(masses.size - 1)
+  finer = last.bottom * @scoop_top_of(masses.size - 1)
   Vector {
-    tops: earlier.tops.map(top => top * finer) + [last.top * @pieces.value() * earlier.bottom],
+    tops: earlier.tops.map(top => top * finer)
+      + [last.top * @scoop_bottom.value() * earlier.bottom],
     bottom: earlier.bottom * finer,
   }
 }
 
 proof fn Problem.point_has_the_masses(self, masses: [Ratio]) {
-  require masses.size <= @sources.size, @pieces.value() > 0
-  require every source in @sources { source.unit.value() > 0 }
+  require masses.size <= @sources.size, @scoop_bottom.value() > 0
+  require every source in @sources { source.scoop_top.value() > 0 }
 
   spec point = @point_of(masses)
   claim point.bottom > 0
-    and every i in 0..masses.size { @sources[i].has_mass(point, i, @pieces, masses[i]) }
+    and every i in 0..masses.size { @sources[i].has_mass(point, i, @scoop_bottom, masses[i]) }
 
   if masses.size > 0 {
     last = masses.size - 1
     @point_has_the_masses(masses[..last])
     (earlier, finer) =
-      (@point_of(masses[..last]), masses[last].bottom * @sources[last].unit.value())
+      (@point_of(masses[..last]), masses[last].bottom * @sources[last].scoop_top.value())
     prove finer > 0 and point.bottom == earlier.bottom * finer and point.bottom > 0
-    prove every i in 0..last { @sources[i].has_mass(point, i, @pieces, masses[i]) }
+    prove every i in 0..last { @sources[i].has_mass(point, i, @scoop_bottom, masses[i]) }
   }
 }
 
-proof fn Problem.has_no_negative_lots(self, vector: Vector, recipe: Recipe, count: Int) {
+proof fn Problem.has_no_negative_scoops(self, vector: Vector, recipe: Recipe, count: Int) {
   require @is_valid(), @locates(vector, recipe), @value().allows(recipe, count)
 
   claim every top in vector.tops { top >= 0 }
@@ -167,7 +170,7 @@ proof fn Problem.locates_a_solution(self, recipe: Recipe, count: Int, constraint
   claim @locates(point, recipe) and is_solution(point, @sources.size, constraints)
 
   @point_has_the_masses(recipe.masses)
-  @has_no_negative_lots(point, recipe, count)
+  @has_no_negative_scoops(point, recipe, count)
 }
 
 proof fn Problem.solution_is_allowed(self, point: Vector, count: Int, constraints: [Constraint]) {
@@ -177,12 +180,14 @@ proof fn Problem.solution_is_allowed(self, point: Vector, count: Int, constraint
   claim every top in point.tops { top >= 0 }
 
   recipe = Recipe {
-    masses: range_list(0, @sources.size)
-      .map(i => Ratio { top: @unit_of(i) * point.top(i), bottom: @pieces.value() * point.bottom }),
+    masses: range_list(0, @sources.size).map(i => Ratio {
+      top: @scoop_top_of(i) * point.top(i),
+      bottom: @scoop_bottom.value() * point.bottom,
+    }),
   }
 
   prove @locates(point, recipe)
-  @has_no_negative_lots(point, recipe, count)
+  @has_no_negative_scoops(point, recipe, count)
 }
 
 proof fn Problem.band_adds_constraints(
@@ -248,35 +253,41 @@ proof fn Problem.dot_is_weighted(
   vector: Vector,
   recipe: Recipe,
 ) {
-  require @has_factors(factors, scale, rates), @locates(vector, recipe), @pieces.value() > 0
+  require @has_factors(factors, scale, rates), @locates(vector, recipe), @scoop_bottom.value() > 0
 
-  claim weighted(recipe.masses[..factors.size], rates)
-    .equals(Ratio { top: dot(factors, vector), bottom: scale * @pieces.value() * vector.bottom })
+  claim weighted(recipe.masses[..factors.size], rates).equals(Ratio {
+    top: dot(factors, vector),
+    bottom: scale * @scoop_bottom.value() * vector.bottom,
+  })
 
   if factors.size > 0 {
     last = factors.size - 1
     @dot_is_weighted(factors[..last], scale, rates, vector, recipe)
-    @sources[last].lots_times_rate(vector, last, @pieces, recipe.masses[last], rates[last], Ratio {
-      top: factors[last].value(),
-      bottom: scale,
-    })
+    @sources[last].scoops_times_rate(
+      vector,
+      last,
+      @scoop_bottom,
+      recipe.masses[last],
+      rates[last],
+      Ratio { top: factors[last].value(), bottom: scale },
+    )
   }
 }
 
-proof fn Source.lots_times_rate(
+proof fn Source.scoops_times_rate(
   self,
   vector: Vector,
   index: Int,
-  pieces: Nat,
+  scoop_bottom: Nat,
   mass: Ratio,
   rate: Ratio,
-  per_lot: Ratio,
+  per_scoop: Ratio,
 ) {
-  require @has_mass(vector, index, pieces, mass), @has_lot_rate(rate, per_lot)
+  require @has_mass(vector, index, scoop_bottom, mass), @has_scoop_rate(rate, per_scoop)
 
   claim mass.times(rate).equals(Ratio {
-    top: per_lot.top * vector.top(index),
-    bottom: per_lot.bottom * pieces.value() * vector.bottom,
+    top: per_scoop.top * vector.top(index),
+    bottom: per_scoop.bottom * scoop_bottom.value() * vector.bottom,
   })
 }
 
@@ -295,7 +306,7 @@ proof fn dot_on_an_axis(factors: [Nat], axis: Vector, index: Size) {
 
 proof fn Problem.factors_make_a_row(self, row: Row, factors: [Nat], scale: Int, rates: [Ratio]) {
   require @is_valid(), factors.size == @sources.size, @has_factors(factors, scale, rates)
-  require row.scale.value() == scale * @pieces.value()
+  require row.scale.value() == scale * @scoop_bottom.value()
   require every vector: Vector { row.form.value(vector) == dot(factors, vector) }
 
   claim @measures(row, rates)
@@ -403,11 +414,15 @@ proof fn Problem.tie_break_orders(self, goal: Form, index: Int, pair: Pair) {
   claim (lead(goal, pair.point, pair.rival_point) == 0) == mass.equals(rival_mass)
   claim (lead(goal, pair.point, pair.rival_point) >= 0) == rival_mass.is_at_most(mass)
 
-  unit = @sources[index].unit.value()
-  a = Ratio { top: unit * pair.point.top(index), bottom: @pieces.value() * pair.point.bottom }
+  scoop_top = @sources[index].scoop_top.value()
+  a = Ratio {
+    top: scoop_top * pair.point.top(index),
+    bottom: @scoop_bottom.value() * pair.point.bottom,
+  }
+
   b = Ratio {
-    top: unit * pair.rival_point.top(index),
-    bottom: @pieces.value() * pair.rival_point.bottom,
+    top: scoop_top * pair.rival_point.top(index),
+    bottom: @scoop_bottom.value() * pair.rival_point.bottom,
   }
 
   ratio.equal_pairs_compare_alike(mass, a, rival_mass, b)

@@ -193,7 +193,7 @@ pub fn plan_batch<C: Key + Copy + Owned>(
   proof takes_what_stocks_can_spare(masses, mass, stocks, targets, leaving_out)
   batch = batch_of(stocks, masses)
   proof batch.meets_the_request(values(masses), mass, stocks, targets, leaving_out)
-  Plan { cost: problem.cost(masses), masses, batch }
+  Plan { cost: cost_of(stocks, masses), masses, batch }
 }
 
 fn problem_for<C: Key + Copy + Owned>(
@@ -236,22 +236,20 @@ fn Stock.source(self, leaving_out: [C]) -> Source {
 
   counted = @mixture.grains.total_without(leaving_out)
   proof @mixture.grains.total_covers(leaving_out)
-
-  // A source has to count for something, so one that has run out stands in for a stock like this.
-  if counted.is_zero() {
-    return Source {
-      counted: Fraction(1),
-      price: @price,
-      limit: Fraction(0),
-      scoop_top: Nat.from_u64(1),
-    }
-  }
+  if counted.is_zero() { return Source.unusable(@price) }
 
   // recipe_rows.stet says why a scoop has this top.
   whole = @mixture.grains.total
   scoop_top = divide_exactly(whole, @mixture.grains.common_factor(whole))
-  limit = if @supply is :on_hand { @mixture.total() } else { none }
-  Source { counted: in_lowest_terms(counted, whole), price: @price, limit, scoop_top }
+  Source { counted: in_lowest_terms(counted, whole), price: @price, limit: @on_hand(), scoop_top }
+}
+
+// Returns the stock's whole mass, or none if it's unlimited.
+fn Stock.on_hand(self) -> Mass? {
+  claim (result is none) == (@supply is :unlimited)
+  claim if result is some(all) { all.value().equals(@mixture.total_mass()) }
+
+  if @supply is :on_hand { @mixture.total() } else { none }
 }
 
 fn Target.band(self, stocks: [Stock<C>], leaving_out: [C]) -> Band {
@@ -277,6 +275,17 @@ fn Stock.rate(self, components: [C], leaving_out: [C]) -> Fraction {
   if grains.total.is_zero() { Fraction(0) } else { in_lowest_terms(part, grains.total) }
 }
 
+fn cost_of<C: Key + Copy + Owned>(stocks: [Stock<C>], masses: [Mass]) -> Fraction {
+  proved require masses.size == stocks.size
+
+  claim result.value().equals(weighted(values(masses), stocks.map(stock => stock.price.value())))
+
+  prices = stocks.map(stock => stock.price)
+  prove values(prices) == stocks.map(stock => stock.price.value())
+  weighted_sum(masses, prices)
+}
+
+// scales.stet says why the batch isn't reduced.
 fn batch_of<C: Key + Copy + Owned>(stocks: [Stock<C>], masses: [Mass]) -> Mixture<C> {
   proved require masses.size == stocks.size
 

@@ -20,6 +20,15 @@ import ./wording { range_text }
 // be taken.
 pub data Source { counted: Fraction, price: Fraction, limit: Fraction?, scoop_top: Nat }
 
+// Returns the source that keeps the place of a stock that's empty or wholly left out.
+//
+// None of such a stock counts, but the search needs the batch's mass to grow with every source. So
+// its `counted` is made up, as is its scoop. Neither can affect an answer, because its limit is 0,
+// and no recipe takes any of it. `Request.has_the_same_answers` proves that.
+pub fn Source.unusable(take price: Fraction) -> Source {
+  Source { counted: Fraction(1), price, limit: Fraction(0), scoop_top: Nat.from_u64(1) }
+}
+
 // A target. `rates` has the share of each source's whole mass that goes toward it.
 pub data Band { rates: List<Fraction>, lowest: Share, highest: Share }
 
@@ -90,14 +99,6 @@ pub fn Problem.solve(self) -> List<Fraction> fails NotEnoughStock | UnmetTarget 
   }
 
   @best(@prices(), :least, @bands.size) else fail @refusal(@first_unmet())
-}
-
-pub fn Problem.cost(self, masses: [Fraction]) -> Fraction {
-  proved require masses.size == @sources.size
-
-  claim result.value().equals(weighted(values(masses), @value().prices))
-
-  weighted_sum(masses, @prices())
 }
 
 fn Problem.prices(self) -> List<Fraction> {

@@ -159,9 +159,7 @@ pub fn plan_weighing<C: Key + Copy + Owned>(
   prove is_rounded(values(masses), recipe_of(plan.masses), step.value(), stocks)
   batch = batch_of(stocks, masses)
   proof batch.is_empty_just_if_nothing_is_taken(values(masses), stocks, leaving_out)
-  prices = stocks.map(stock => stock.price)
-  prove values(prices) == request.prices
-  cost = weighted_sum(masses, prices)
+  cost = cost_of(stocks, masses)
   WeighingList { missed: batch.missed_targets(targets, leaving_out), masses, batch, cost }
 }
 
@@ -175,7 +173,7 @@ fn Stock.weighable(self, planned: Mass, step: Mass) -> Mass {
   claim @supply is :unlimited or result.value().is_at_most(@mixture.total_mass())
   claim if planned.value().is_zero() { result.value().is_zero() }
 
-  round_to_step(planned, step, most: if @supply is :on_hand { @mixture.total() } else { none })
+  round_to_step(planned, step, most: @on_hand())
 }
 
 fn Mixture.missed_targets(self, targets: [Target<C>], leaving_out: [C]) -> List<MissedTarget> {

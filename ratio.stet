@@ -270,12 +270,6 @@ pub proof fn scaling_a_sum(scaled: Ratio, a: Ratio, b: Ratio, factor: Ratio) {
   claim scaled.plus(b.times(factor)).equals(a.plus(b).times(factor))
 }
 
-pub proof fn adding_over_one_bottom(a: Ratio, a_top: Int, b: Ratio, b_top: Int, bottom: Int) {
-  require bottom > 0, a.equals(Ratio { top: a_top, bottom }), b.equals(Ratio { top: b_top, bottom })
-
-  claim a.plus(b).equals(Ratio { top: a_top + b_top, bottom })
-}
-
 pub proof fn a_part_is_a_share(share: Ratio, whole: Ratio) {
   require whole.top > 0, share.times(whole).is_at_most(whole)
 

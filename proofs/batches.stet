@@ -42,7 +42,10 @@ proof fn Stock.rate_is_within_what_counts(
     @share_of(@mixture.mass_among(components, leaving_out)),
     @share_of(@mixture.total_in_view(leaving_out)),
   )
-  if counted.is_zero() {} else { prove part.is_at_most(counted) }
+
+  // If none of the stock counts, its rate is 0, which is within its source's made-up share.
+  // Otherwise the source has the stock's own share.
+  if not counted.is_zero() { prove part.is_at_most(counted) }
 }
 
 proof fn states_the_request<C: Key + Copy + Owned>(

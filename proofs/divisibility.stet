@@ -2,18 +2,6 @@
 
 part of divisors
 
-pub proof fn multiples_are_divisible(factor: Int, times: Int, number: Int) {
-  require factor > 0, number == times * factor
-
-  claim divides(factor, number)
-}
-
-pub proof fn divisible_is_a_multiple(factor: Int, number: Int) {
-  require divides(factor, number)
-
-  claim factor > 0 and number == number / factor * factor and number % factor == 0
-}
-
 // What divides x and y also divides `number`, which is `a * x + b * y`.
 pub proof fn combinations_are_divisible(factor: Int, number: Int, a: Int, x: Int, b: Int, y: Int) {
   require number == a * x + b * y

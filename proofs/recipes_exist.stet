@@ -131,11 +131,6 @@ pub proof fn Request.fewer_targets_are_easier(self, fewer: Int, more: Int) {
   claim if @can_meet(more) { @can_meet(fewer) }
 }
 
-pub proof fn Request.allows_with_no_targets(self, recipe: Recipe) {
-  claim @allows(recipe, 0)
-    == (@can_supply(recipe) and weighted(recipe.masses, @counted).is_between(@mass, @mass))
-}
-
 pub proof fn Request.allows_one_more(self, recipe: Recipe, index: Int) {
   require 0 <= index < @ranges.size
 

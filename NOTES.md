@@ -21,7 +21,7 @@
 ## Other rules
 - A component that's listed twice in `Mixture.of` has its masses added up.
 - A component with no mass is the same as one that was never there, and isn't listed.
-- Components are listed in the order that they were added, and one that was removed entirely counts as new if it comes back. `==` ignores that order.
+- A component that was removed entirely counts as new if it comes back, and so is listed last.
 - A component that's left out has a share of 0%. If everything is left out, `share_of` is none and `shares` is empty.
 - The addition for a target with components left out still contains those components, in the additive's proportions.
 - `dilute` raises the share if the solvent is the component itself.

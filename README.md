@@ -1,7 +1,7 @@
 # mixtures
-A Stet package for amounts of mixed material, such as paint, feed, soil or drinks. It pours, portions, separates and dilutes them, works out how much of one mixture brings another to a target share, and plans the cheapest batch from several stocks. Masses are exact fractions of any size, so nothing is rounded until you ask to show it or to weigh it.
+This is a Stet package for amounts of mixed material, such as paint, feed, soil or drinks. It pours, portions, separates and dilutes them, works out how much of one mixture brings another to a target share, and plans the cheapest batch from several stocks. Masses are exact fractions of any size, so nothing is rounded until you ask to show it or to weigh it.
 
-Add it to your project with `stet add PATH_TO_THIS_FOLDER local/mixtures`.
+Add it to your project with `stet add PATH_TO_THIS_FOLDER local/mixtures`. This program works out how much cream brings some milk to 5% fat, and pours it in. In each example here, the comment after a `print` shows what it prints.
 
 ```stet
 import local/mixtures { Mixture, Unreachable }
@@ -27,7 +27,7 @@ fn main() {
 }
 ```
 
-demo/main.stet is a longer example, which `stet run demo/main.stet` builds and runs.
+demo/main.stet is a longer example, which `stet run demo/main.stet` builds and runs. Before you run a long simulation, save a mixture as JSON or plan from many stocks, read "Times and limits", which follows the guide.
 
 ## Calls
 | Call | What it does |
@@ -47,11 +47,15 @@ demo/main.stet is a longer example, which `stet run demo/main.stet` builds and r
 
 `leaving_out` and `supply` are optional. An additive counts as a recipe that you can have any amount of, unless you pass `supply: :on_hand`.
 
-A target that can't be reached fails with `Unreachable`. Its `reach` runs from the `current` share to a `limit`, which may be higher or lower, and `includes_limit` says whether the limit itself can be reached. A mixture that's empty, or all left out, has no share to adjust, and fails with `NoShare`. Any amount of the additive would give it the additive's own share, which is the refusal's `reachable`. That's none if the additive is empty or all left out too.
+A target that can't be reached fails with `Unreachable`. Its `reach` runs from the `current` share to a `limit`, which may be higher or lower, and `includes_limit` says whether the limit itself can be reached. `reach.has(share)` says whether some addition gives exactly that share. A mixture that's empty, or all left out, has no share to adjust, and fails with `NoShare`. Any amount of the additive would give it the additive's own share, which is the refusal's `reachable`. That's none if the additive is empty or all left out too.
+
+**A misspelled component isn't an error.** Like any component that's absent, it has a share of 0%, and so it meets any upper limit. A target of at most 1% "slat" is met by pure "salt". If your components are a variant, as in the example, the compiler catches a misspelling.
 
 Mixtures are values, so `pour` doesn't empty its argument. To move material, pour in what you take, as the example does.
 
 ## Planning a batch
+`plan_batch` finds the cheapest masses of your stocks that make a batch and meet all of its targets. This program plans 1,000 kg of feed.
+
 ```stet
 import local/mixtures { Mixture, Stock, Target, UnmetTarget, plan_batch }
 
@@ -92,22 +96,9 @@ It fails with the first of these that applies:
 | `NotEnoughStock` | The stocks can't make up the mass. | The mass that's `wanted` and the mass that's `available`, without the left-out components. |
 | `UnmetTarget` | A target can't be met together with those before it. That includes one whose lowest share is above its highest. | The first such target's `index`, which counts from 0, though the message counts from 1. The `lowest` and `highest` share that it can have while the earlier ones are met, both of which can be reached. |
 
-With 40 stocks, 20 targets and decimal figures of up to four digits, a plan or a refusal takes at most 2 s. The slowest in test/mill.stet takes under 1 s. That also goes for a mill that takes each of 30 plans from its bins. In test/orders.stet each takes about 0.2 s at most, and with very uneven figures and half of the bins empty, a refusal takes about 1 s (slow/uneven_orders.stet). What's left in the bins gets longer with each plan, so the times keep growing after that.
-
-Masses that are quotients take much longer, and **the time grows with the number of components** in a stock, even those that no target names. If each mass has its own four-digit denominator, then for 40 stocks and 20 targets, allow:
-
-| Components in each stock | A plan | A refusal |
-|-|-|-|
-| 25 | 4 s | 15 s |
-| 50 | 8 s | 30 s |
-| 100 | 15 s | 60 s |
-| 200 | 25 s | 100 s |
-
-Those are about twice the slowest that were measured on a busy machine. The refusal in test/quotients.stet has 100 components, and takes about 10 s. To avoid this cost, enter the masses as decimals.
-
-Memory grows with the square of the number of stocks, and time can grow with its cube. Emptying 300 bins took 0.2 s, and 1,000 took 10 s.
-
 ## A weighing list
+A plan's masses are exact, so a scale often can't weigh them. `plan_weighing` rounds them to the scale's step, and tells you which targets the batch then misses.
+
 ```stet
 import local/mixtures { Mixture, Stock, Target, plan_weighing }
 
@@ -140,7 +131,7 @@ fn main() {
 
 Each stock is rounded by itself, and no other makes up the difference. So the batch may be off your mass and your targets, and it isn't refused for that: look at `missed` and the batch's `total()`.
 
-A step of 0 fails with `NoStep`, before anything else. Otherwise it fails just as `plan_batch` does. At a mill's size, a list takes about as long as its plan.
+A step of 0 fails with `NoStep`, before anything else. Otherwise it fails just as `plan_batch` does.
 
 ## Numbers
 A `Mass` is a `Fraction`, which is 0 or more, in any unit that you keep to. A `Share` runs from 0 to 1.
@@ -150,15 +141,77 @@ A `Mass` is a `Fraction`, which is 0 or more, in any unit that you keep to. A `S
 | A literal, which is checked when you build | `"12.5"`, `"1/3"` | `"12.5%"`, `"0.125"`, `"1/8"` |
 | From input, or none if it isn't one | `Fraction.read(text)` | `Share.read(text)` |
 | From Ints, with a panic if they're out of range | `Fraction(5)`, `Fraction(1, 3)` | `Share(1, 8)` |
+| From other numbers | `Fraction.from_big(numerator, denominator)` takes `big`'s Nats, and is none if the denominator is 0. | `Share.from_fraction(number)` is none if the number is over 1. |
 | Rounded, for showing | `to_fixed(places)`, `to_float()` | `to_percent(places)` |
 
-Both print exactly, and have `==` and `compare`. A Fraction has `add`, `checked_sub`, `mul` and `checked_div`, and a share's `fraction` is one.
+Both print exactly, and have `==` and `compare`. A Fraction has `add`, `checked_sub`, `mul` and `checked_div`, and a share's `fraction` is one. `share.complement()` is the rest of the whole, so that of 12.5% is 87.5%. `fraction.finite_decimal()` returns all of a number's decimal digits, however many there are, or none if they never end, as for 1/3.
 
-`read` takes at most 5,000 digits in a row, and so do JSON and other text formats. So a number reads back from text if its numerator and denominator are no longer than that, and a longer one may be written but then refused. About 2,500 draws of 1% from one tank get there. `bytes.encode` and `read_saved` have no limit.
+## Times and limits
+### Numbers get longer
+Exact numbers get longer as calls build on each other. While they're short, each call on a mixture of 200,000 components takes about 0.2 s at most, and so do 1,000 rounds of pouring and separating (test/large.stet). But `take_mass` and targets divide by a mixture's own masses, which can double the numbers' length each time. A loop that fed, separated and then weighed from one tank took 5 ms for its 10th round, and 10 s for its 16th. For a long simulation, use `take_share`, or start again from rounded masses now and then, as shown below.
 
-Exact numbers get longer as calls build on each other. While they're short, each call on a mixture of 200,000 components takes about 0.2 s at most, and so do 1,000 rounds of pouring and separating (test/large.stet). But `take_mass` and targets divide by a mixture's own masses, which can double the numbers' length each time. A loop that fed, separated and then weighed from one tank took 5 ms for its 10th round, and 10 s for its 16th. For a long simulation, use `take_share`, or start again from rounded masses now and then.
+### Long numbers don't load from text
+`read` takes at most 5,000 digits in a row, and so do JSON and other text formats. So a number reads back from text if its numerator and denominator are no longer than that. A longer one is written without complaint, and then refused when you load it.
 
+**An ordinary tank gets there in ten rounds.** The JSON of the tank below loads after its ninth round, but not after its tenth. Drawing off a share is much gentler, and takes about 2,500 draws of 1%. To save masses of any length exactly, use `bytes.encode`, or load their text with `read_saved`. Neither has a limit.
+
+### Starting again from rounded masses
+Round each mass with `to_fixed`, read it back, and make a new mixture of those.
+
+```stet
+import json
+import local/mixtures { Fraction, Mass, Mixture }
+
+fn rounded(mixture: Mixture<Text>, places: Size) -> Mixture<Text> {
+  var masses = List<(Text, Mass)>()
+  for (component, mass) in mixture.masses() {
+    masses.push((component, Fraction.read(mass.to_fixed(places)) else panic("it's too long")))
+  }
+
+  Mixture.of(masses)
+}
+
+fn loads_from_json(mixture: Mixture<Text>) -> Bool {
+  json.try_decode<List<(Text, Mass)>>(json.encode(mixture.masses())) is not none
+}
+
+fn main() {
+  milk = Mixture<Text>.of([("water", "87.3"), ("fat", "3.9"), ("solids", "8.8")])
+  var tank = milk.scaled("10")
+  for _ in 0..10 {
+    tank.pour(milk)
+    _ = tank.separate(Map.of_pairs([("water", "2%")]), others: "0%")
+    _ = tank.take_mass("95")
+  }
+
+  Console.print("it loads: {loads_from_json(tank)}")  // it loads: false
+  tank = rounded(tank, 3)
+  Console.print("{tank}")  // water: 745.96, fat: 38.1, solids: 85.97
+  Console.print("{tank.total()} in all")  // 870.03 in all
+  Console.print("it loads: {loads_from_json(tank)}")  // it loads: true
+}
+```
+
+**This changes the masses slightly.** With three places, each one moves by up to 0.0005, and one that's smaller than that disappears. So the total and the shares change a little too, and nothing is conserved exactly across the rounding.
+
+### Many denominators
 A mixture keeps its masses over one denominator, so many different denominators make them all long. With masses of 1/1 to 1/16,000, `shares` took 10 s. Decimal masses don't have this cost. A `pour` that brings a new denominator visits every component, so `blend` is faster than a loop of them. Pouring a portion back restores the mixture's shortest numbers, so 100,000 lots blend in about 0.3 s whether or not each was sampled (test/lots.stet). A pour of under half of a mixture's components may leave it a denominator that no mass needs, but that isn't passed on to what it's poured into.
+
+### Planning
+With 40 stocks, 20 targets and decimal figures of up to four digits, a plan or a refusal takes at most 2 s. The slowest in test/mill.stet takes under 1 s. That also goes for a mill that takes each of 30 plans from its bins. In test/orders.stet each takes about 0.2 s at most, and with very uneven figures and half of the bins empty, a refusal takes about 1 s (slow/uneven_orders.stet). What's left in the bins gets longer with each plan, so the times keep growing after that. At a mill's size, a weighing list takes about as long as its plan.
+
+Masses that are quotients take much longer, and **the time grows with the number of components** in a stock, even those that no target names. If each mass has its own four-digit denominator, then for 40 stocks and 20 targets, allow:
+
+| Components in each stock | A plan | A refusal |
+|-|-|-|
+| 25 | 4 s | 15 s |
+| 50 | 8 s | 30 s |
+| 100 | 15 s | 60 s |
+| 200 | 25 s | 100 s |
+
+Those are about twice the slowest that were measured on a busy machine. The refusal in test/quotients.stet has 100 components, and takes about 10 s. To avoid this cost, enter the masses as decimals.
+
+Memory grows with the square of the number of stocks, and time can grow with its cube. Emptying 300 bins took 0.2 s, and 1,000 took 10 s.
 
 ## If your release fails
 `stet release` proves some of this package's claims again for your component type, even if your program has no claims of its own. Its search goes differently for each type, so it may still fail for one that hasn't been tried. It then says that a claim in deps/local.mixtures isn't proved, and names a call such as `plan_batch<YourType>`. That doesn't mean that your answers are wrong, since the package only ever copies, hashes, compares and prints a component.
@@ -166,6 +219,8 @@ A mixture keeps its masses over one denominator, so many different denominators 
 If that happens, use Int or Text as the component type: number or name your components, and keep your own List or Map from those to your values. Please also report the type and the claim's line, so that the type can be added to proved.stet.
 
 ## What's proved
+The compiler proves each of these for every input, within the bounds that "Where the proofs stop" gives.
+
 Mixtures:
 - Pouring and blending add each component's mass exactly. A portion or a separation, and what it leaves, add up to what was there. A mixture's total is the sum of its components, and no mass is negative.
 - A portion has the share or the mass that was asked for, and the proportions of its mixture. A separation recovers each component at its rate.
@@ -199,13 +254,14 @@ Reading a mixture, and numbers:
 - A call is proved only for the component types that this folder makes it with. Each call in the table of calls is proved for Int, Text, Bool, Fraction, Share, two variants and a record. To rely on a claim for your type, put a claim on your function that makes the call, as test/imported.sh does. The prover then searches again for that type, and isn't certain to succeed. See "If your release fails".
 
 ### What's only tested
-- That planning ends, for a plan or a weighing list, and how soon. The proofs say that whatever it returns is right. simplex.stet explains why repeats and ties can't make it go around in circles.
-- That the order of `masses` is the order in which the components were added.
-- That text is read as the right number, which includes literals such as `"12.5"` and `"5%"`. The proofs start from the number that was read.
-- How numbers, mixtures, ranges and refusals print, and what `to_fixed`, `to_percent` and `to_float` give. That includes that a share above 0 is never shown as roughly zero.
-- That a number reads back from its text or its bytes.
-- Speed, on fresh stocks and on bins that up to 30 plans have been taken from.
-- That the numbers don't grow when a portion or a separation is poured back, and that a lot passes on no denominator that its masses don't need.
-- That a program which imports the package still proves, and can be released. test/examples.sh tries the examples above and the demo, and compares what each example prints with its comments. test/imported.sh also releases a program whose components are fractions.
+These things are checked by tests, and aren't proved:
+- Planning ends, for a plan or a weighing list. The proofs say that whatever it returns is right. simplex.stet explains why repeats and ties can't make it go around in circles.
+- The order of `masses` is the order in which the components were added.
+- Text is read as the right number, which includes literals such as `"12.5"` and `"5%"`. The proofs start from the number that was read.
+- Numbers, mixtures, ranges and refusals print as they should, and `to_fixed`, `to_percent`, `to_float` and `finite_decimal` give the right digits. That includes that a share above 0 is never shown as roughly zero.
+- A number reads back from its text or its bytes.
+- The calls are fast enough, on fresh stocks and on bins that up to 30 plans have been taken from.
+- The numbers don't grow when a portion or a separation is poured back, and a lot passes on no denominator that its masses don't need.
+- A program that imports the package still proves, and can be released. test/examples.sh tries the examples above and the demo, and compares what each example prints with its comments. test/imported.sh also releases a program whose components are fractions.
 
 user_tests/model.tests compares the package with a plain model, on generated steps and on every small pair of mixtures. user_tests/planning_model.tests compares plans, weighing lists and refusals with a search of every corner.

@@ -34,6 +34,12 @@ test "a fraction prints as a decimal if it has one" {
   expect "{Fraction(1, 1024)} {Fraction(1, 3)} {Fraction(7, 30)}" == "0.0009765625 1/3 7/30"
 }
 
+test "a finite decimal has all of its digits, however many" {
+  expect Fraction(1, 8).finite_decimal() == "0.125" and Fraction(1, 3).finite_decimal() is none
+  tiny = in_lowest_terms(Nat.from_u64(1), power_of_ten(5001))
+  expect tiny.finite_decimal() == "0.{"0".repeat(5000)}1"
+}
+
 test "decimals and quotients are read exactly" {
   expect Fraction.read("0.1") == Fraction(1, 10)
   expect Fraction.read("007.250") == Fraction(29, 4)

@@ -22,7 +22,7 @@ for example in $(seq "$(grep -c '^```stet$' "$package/README.md")"); do
   diff expected.txt printed.txt
 done
 
-test "$example" -ge 3
+test "$example" -ge 4
 
 echo "The demo, which makes most of the calls"
 sed 's|^import mixtures|import local/mixtures|' "$package/demo/main.stet" > src/main.stet

@@ -142,6 +142,12 @@ test "a target that names no component has a share of 0%" {
     and refusal.highest == "0%"
 }
 
+test "a misspelled component has a share of 0%, and so meets any upper limit" {
+  salt = Mixture<Text>.of([("salt", "1")])
+  expect salt.share_of("slat") == "0%"
+  expect plan_batch("1", [Stock(salt)], [Target<Text>.at_most(["slat"], "1%")]).batch == salt
+}
+
 test "too little mass is refused before any target is, and no mass before that" {
   bins: List<Stock<Part>> = [on_hand(corn(), "600"), on_hand(soy(), "300")]
   order = [exactly(:protein, "90%")]
